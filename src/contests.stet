@@ -1,0 +1,121 @@
+// One year's contest: the speaking order, the deals and the ballots announced so far. Totals and
+// outcomes aren't stored, so they can't disagree with the ballots.
+import ./ballots { Ballot, Points }
+import ./countries { Country, country_count }
+import ./deals { Deal, Outcome }
+
+pub type Order = [Country; country_count]
+  where every country in Country.all { it.count(jury => jury == country) == 1 }
+
+pub type Contest {
+  pub readonly order: Order,
+  pub readonly deals: List<Deal> = [],
+  pub readonly ballots: List<Ballot> = [],
+}
+  // Juries speak once each, in the drawn order.
+  claim @ballots.size <= country_count
+  claim every turn, ballot in @ballots { ballot.jury == @order[turn] }
+  // What's announced is never taken back, and no deal is made or dropped after the first jury.
+  claim every method { @order == old @order and @ballots.starts_with(old @ballots) }
+  claim every method { (old @ballots).is_empty() or @deals == old @deals }
+
+pub fn Contest.new(order: Order) -> Contest { Contest { order } }
+
+// Returns a jury's place in the speaking order, from 0.
+pub fn Contest.turn_of(self, jury: Country) -> Int {
+  claim 0 <= result < country_count and @order[result] == jury
+  claim every turn, other in @order { other != jury or turn == result }
+
+  @order.find(jury) else panic("every country is in the order")
+}
+
+pub fn Contest.speaks_before(self, jury: Country, other: Country) -> Bool {
+  @turn_of(jury) < @turn_of(other)
+}
+
+pub fn Contest.next_jury(self) -> Country? { try @order.get(@ballots.size) }
+
+// Returns a country's deals, each with that country as the giver.
+pub fn Contest.deals_of(self, country: Country) -> List<Deal> {
+  country.others().filter_map(partner => @deal_between(country, partner))
+}
+
+pub fn Contest.deal_between(self, giver: Country, partner: Country) -> Deal? {
+  claim if result is some(deal) {
+    deal.giver == giver
+      and deal.partner == partner
+      and (@deals.has(deal) or @deals.has(deal.flipped()))
+  }
+
+  for deal in @deals {
+    if deal.giver == giver and deal.partner == partner { return deal }
+    if deal.giver == partner and deal.partner == giver { return deal.flipped() }
+  }
+
+  none
+}
+
+pub fn Contest.agree(edit self, deal: Deal) {
+  require @ballots.is_empty(), @deal_between(deal.giver, deal.partner) is none
+
+  @deals.push(deal)
+}
+
+pub fn Contest.announce(edit self, take ballot: Ballot) {
+  require @next_jury() == ballot.jury
+
+  // The receiver's total goes up by just what was announced.
+  claim every country: Country {
+    @total(country) == (old self).total(country) + (old ballot).points_for(country)
+  }
+
+  @ballots.push(ballot)
+}
+
+// Returns none if the jury hasn't spoken yet.
+pub fn Contest.points_given(self, jury: Country, receiver: Country) -> Points? {
+  claim (result is none) == (@turn_of(jury) >= @ballots.size)
+  claim every ballot in @ballots { ballot.jury != jury or result == ballot.points_for(receiver) }
+
+  ballot = try @ballots.get(@turn_of(jury))
+  ballot.points_for(receiver)
+}
+
+// Judges the giver's promise.
+pub fn Contest.outcome(self, deal: Deal) -> Outcome {
+  // It's marked broken exactly when the giver's jury has announced less than it promised.
+  claim result.is_broken == @falls_short(deal)
+  claim (result == :pending) == every ballot in @ballots { ballot.jury != deal.giver }
+
+  // It's only excused as payback if the partner spoke first, and fell short.
+  claim (result == :payback)
+    == (@falls_short(deal)
+      and @falls_short(deal.flipped())
+      and @speaks_before(deal.partner, deal.giver))
+
+  given = @points_given(deal.giver, deal.partner) else return :pending
+  if given >= deal.gives { return :kept }
+  if @speaks_before(deal.giver, deal.partner) { return :betrayal }
+  received = @points_given(deal.partner, deal.giver) else panic("the partner spoke first")
+  if received < deal.gets { :payback } else { :betrayal }
+}
+
+pub spec fn Contest.falls_short(self, deal: Deal) -> Bool {
+  any ballot in @ballots {
+    ballot.jury == deal.giver and ballot.points_for(deal.partner) < deal.gives
+  }
+}
+
+pub fn Contest.total(self, country: Country) -> Int {
+  @ballots.sum(ballot => Int(ballot.points_for(country)))
+}
+
+// Returns a country's place, from 1. Countries that are level share the higher place.
+pub fn Contest.place_of(self, country: Country) -> Int {
+  1 + Country.all.count(other => @total(other) > @total(country))
+}
+
+// Lists the countries from the leader down.
+pub fn Contest.standings(self) -> List<Country> {
+  Country.all.sorted_by(country => -@total(country))
+}
