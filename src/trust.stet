@@ -1,0 +1,77 @@
+// How far each country trusts each other one. Trust in a country changes only as its jury speaks.
+import arrays
+import ./countries { Country, country_count }
+import ./deals { Outcome }
+
+pub type Level = Int where 0 <= it <= 100
+
+pub const neutral: Level = 50
+
+const kept_gain = 12
+const quiet_year_gain = 6  // This only mends a bad name, as far as neutral.
+const payback_loss = 10
+const scandal_loss = 10  // Everyone takes this off for each betrayal.
+const victim_loss = 25   // The victim takes this off as well.
+
+// What became of one jury's promise to each country, or none where it made no promise.
+pub type Conduct = [Outcome?; country_count]
+
+// Returns the holder's trust in a jury after hearing its points.
+pub fn revised(level: Level, holder: Country, conduct: Conduct) -> Level {
+  // After a betrayal, nobody's trust rises, whatever other promises the jury kept.
+  claim if conduct.has(:betrayal) { result < level or result == 0 }
+
+  own = conduct[Int(holder)]
+  betrayals = conduct.count(outcome => outcome == :betrayal)
+  scandal = scandal_loss * betrayals
+  change = match own {
+    some(:betrayal) => -scandal - victim_loss
+    some(:payback) => -scandal - payback_loss
+    _ if betrayals > 0 => -scandal
+    some(:kept) => kept_gain
+    some(:pending) | none => (neutral - level).clamp(0, quiet_year_gain)
+  }
+
+  (level + change).clamp(0, 100)
+}
+
+// All else equal, breaking more promises never leaves anyone trusting you more. As this also covers
+// a lower level and the same conduct, no later year can turn the loss into a gain.
+pub proof fn betrayal_never_pays(
+  holder: Country,
+  level: Level,
+  conduct: Conduct,
+  lower_level: Level,
+  worse_conduct: Conduct,
+) {
+  require lower_level <= level
+  require every at, worse in worse_conduct {
+    worse == conduct[at] or worse == :betrayal or (worse == :payback and conduct[at] == :kept)
+  }
+
+  claim revised(lower_level, holder, worse_conduct) <= revised(level, holder, conduct)
+}
+
+pub type Trust { by_subject: [[Level; country_count]; country_count] }
+
+pub fn Trust.new() -> Trust {
+  Trust { by_subject: [[neutral; country_count]; country_count] }
+}
+
+// Returns how far `holder` trusts `subject`.
+pub fn Trust.level(self, holder: Country, subject: Country) -> Level {
+  @by_subject[Int(subject)][Int(holder)]
+}
+
+pub fn Trust.hear(edit self, jury: Country, conduct: Conduct) {
+  claim every holder: Country {
+    @level(holder, jury) == revised((old self).level(holder, jury), holder, conduct)
+  }
+
+  claim every holder: Country, subject: Country {
+    subject == jury or @level(holder, subject) == (old self).level(holder, subject)
+  }
+
+  @by_subject[Int(jury)] =
+    arrays.map(Country.all, holder => { revised(@level(holder, jury), holder, conduct) })
+}
