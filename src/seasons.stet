@@ -1,0 +1,99 @@
+// A run of contests, and all that carries over from one year to the next.
+import arrays
+import random { Rng }
+import ./ballots { Ballot }
+import ./contests { Contest, Order }
+import ./countries { Country, country_count }
+import ./deals { Deal }
+import ./songs { Lineup }
+import ./trust { Conduct, Trust }
+
+pub type Years = Int where it >= 1
+
+// The crowns that each place in a contest earns. The season goes to whoever has the most.
+pub const crowns_by_place: [Int; country_count] = [10, 7, 5, 4, 3, 2, 1, 0]
+
+// A country's results in the contests that are over.
+pub data Record { crowns: Int = 0, wins: Int = 0, kept: Int = 0, betrayals: Int = 0 }
+
+pub type Season {
+  pub readonly years: Years,
+  pub readonly year: Years = 1,
+  pub readonly lineup: Lineup,
+  pub readonly contest: Contest,
+  pub readonly trust: Trust = Trust.new(),
+  records: [Record; country_count] = [Record {}; country_count],
+  rng: Rng,
+}
+
+pub fn Season.new(seed: Int, years: Years) -> Season {
+  var rng = random.new(seed)
+  lineup = Lineup.draw(edit rng)
+  contest = Contest.new(draw_order(edit rng))
+  Season { years, lineup, contest, rng }
+}
+
+fn draw_order(edit rng: Rng) -> Order {
+  var order = Country.all
+  rng.shuffle(edit order)
+  order  // allow(slow-guard): the check covers eight countries, once a year
+}
+
+pub fn Season.years_left(self) -> Int { @years - @year }
+
+pub fn Season.record_of(self, country: Country) -> Record { @records[Int(country)] }
+
+pub fn Season.agree(edit self, deal: Deal) {
+  @contest.agree(deal)  // allow(slow-guard): a contest has at most one deal for each pair
+}
+
+pub fn Season.announce(edit self, ballot: Ballot) {
+  // If the jury betrays anyone, nobody trusts it more than before it spoke.
+  claim every victim: Country, holder: Country {
+    if @contest.deal_between(ballot.jury, victim) is some(deal)
+        and @contest.outcome(deal) == :betrayal {
+      @trust.level(holder, ballot.jury) <= (old @trust).level(holder, ballot.jury)
+    }
+  }
+
+  @contest.announce(ballot)
+  @trust.hear(ballot.jury, conduct_of(@contest, ballot.jury))
+  if @contest.next_jury() is none { add_results(edit @records, @contest) }
+}
+
+fn conduct_of(contest: Contest, jury: Country) -> Conduct {
+  arrays.map(Country.all, partner => {
+    contest.deal_between(jury, partner).map(deal => contest.outcome(deal))
+  })
+}
+
+fn add_results(edit records: [Record; country_count], contest: Contest) {
+  for country in Country.all {
+    place = contest.place_of(country)
+    conduct = conduct_of(contest, country)
+    edit record = records[Int(country)]
+    record.crowns += crowns_by_place[place - 1]
+    record.wins += Int(place == 1)
+    record.kept += conduct.count(outcome => outcome == :kept)
+    record.betrayals += conduct.count(outcome => outcome == :betrayal)
+  }
+}
+
+pub fn Season.begin_next_year(edit self) {
+  require @contest.next_jury() is none, @years_left() > 0
+  claim @trust == old @trust
+
+  @year += 1
+  @lineup = Lineup.draw(edit @rng)
+  @contest = Contest.new(draw_order(edit @rng))
+}
+
+// Returns a country's place in the season, from 1. Countries level on crowns share the higher
+// place.
+pub fn Season.place_of(self, country: Country) -> Int {
+  1 + @records.count(record => record.crowns > @record_of(country).crowns)
+}
+
+pub fn Season.standings(self) -> List<Country> {
+  Country.all.sorted_by(country => @place_of(country))
+}

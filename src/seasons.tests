@@ -1,0 +1,37 @@
+import ./fixtures { giving }
+
+// Plays a contest in which Ardovia and Brisland swap 12s, and Brisland really gives this mark.
+fn play_swap(edit season: Season, mark: ballots.Points) {
+  season.agree(Deal { giver: :ardovia, partner: :brisland, gives: 12, gets: 12 })
+  while season.contest.next_jury() is some(jury) {
+    season.announce(match jury {
+      :ardovia => giving(jury, :brisland, 12)
+      :brisland => giving(jury, :ardovia, mark)
+      else => Ballot.new(jury)
+    })
+  }
+}
+
+test "a betrayal goes on the record, and is remembered next year" (seed: Int) {
+  var season = Season.new(seed, 2)
+  play_swap(edit season, 1)
+  expect season.record_of(:ardovia) is Record { kept: 1, betrayals: 0, .. }
+  expect season.record_of(:brisland) is Record { kept: 0, betrayals: 1, .. }
+
+  season.begin_next_year()
+  expect season.contest.deals.is_empty() and season.contest.ballots.is_empty()
+  expect season.trust.level(:ardovia, :brisland) == 15
+  expect season.trust.level(:halveth, :brisland) == 40
+  expect season.trust.level(:brisland, :ardovia) == 62
+}
+
+test "crowns add up over the years" {
+  var season = Season.new(1, 2)
+  play_swap(edit season, 12)
+  season.begin_next_year()
+  play_swap(edit season, 12)
+  expect season.record_of(:brisland) == Record { crowns: 20, wins: 2, kept: 2 }
+  expect season.record_of(:calmora) == Record { crowns: 14 }
+  expect season.standings()[..2] == [:brisland, :calmora]
+  expect season.years_left() == 0
+}
