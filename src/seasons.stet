@@ -6,6 +6,7 @@ import ./contests { Contest, Order }
 import ./countries { Country, country_count }
 import ./deals { Deal }
 import ./songs { Lineup }
+import ./temperaments { Temperament, temperament_deck }
 import ./trust { Conduct, Trust }
 
 pub type Years = Int where it >= 1
@@ -23,6 +24,7 @@ pub type Season {
   pub readonly contest: Contest,
   pub readonly trust: Trust = Trust.new(),
   records: [Record; country_count] = [Record {}; country_count],
+  temperaments: [Temperament; country_count],
   rng: Rng,
 }
 
@@ -30,7 +32,9 @@ pub fn Season.new(seed: Int, years: Years) -> Season {
   var rng = random.new(seed)
   lineup = Lineup.draw(edit rng)
   contest = Contest.new(draw_order(edit rng))
-  Season { years, lineup, contest, rng }
+  var temperaments = temperament_deck
+  rng.shuffle(edit temperaments)
+  Season { years, lineup, contest, temperaments, rng }
 }
 
 fn draw_order(edit rng: Rng) -> Order {
@@ -40,6 +44,8 @@ fn draw_order(edit rng: Rng) -> Order {
 }
 
 pub fn Season.years_left(self) -> Int { @years - @year }
+
+pub fn Season.temperament_of(self, country: Country) -> Temperament { @temperaments[Int(country)] }
 
 pub fn Season.record_of(self, country: Country) -> Record { @records[Int(country)] }
 

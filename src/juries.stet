@@ -1,0 +1,99 @@
+// How a computer delegation fills in its ballot. It puts a value on each point that each country
+// might get and on each promise that it might keep, and announces the ballot that's worth the most.
+import ./ballots { Ballot, Points, scale }
+import ./countries { Country, country_count }
+import ./deals { Deal }
+import ./seasons { Season }
+import ./trust { neutral }
+
+// A competitor whose forecast total is this far from a jury's own is no threat to it.
+const safe_gap = 14
+
+// A scandal has blown over after about this many years.
+const years_remembered = 3
+
+// What a jury would pay for each point that's still to come to it.
+const value_per_point_owed = 25
+
+pub fn rival_ballot(season: Season, jury: Country) -> Ballot {
+  best_ballot(
+    jury,
+    season.contest.deals_of(jury),
+    singer => fondness(season, jury, singer) - threat(season, jury, singer),
+    deal => value_of_keeping(season, deal),
+  )
+}
+
+// Guesses a country's final total from the live scoreboard, and its buzz for the juries to come.
+fn forecast(season: Season, country: Country) -> Int {
+  contest = season.contest
+  juries_left = contest.order[contest.ballots.size..].count(jury => jury != country)
+  contest.total(country) + juries_left * (season.lineup.song_of(country).buzz + 3)
+}
+
+fn fondness(season: Season, jury: Country, singer: Country) -> Int {
+  season.lineup.liking(jury, singer) + (season.trust.level(jury, singer) - neutral) / 3
+}
+
+// Says how much a jury fears giving points to a competitor. The later it speaks, the more it
+// believes the scoreboard.
+fn threat(season: Season, jury: Country, singer: Country) -> Int {
+  gap = (forecast(season, jury) - forecast(season, singer)).abs()
+  certainty = 2 + season.contest.ballots.size
+  max(safe_gap - gap, 0) * certainty * season.temperament_of(jury).ambition / 6
+}
+
+fn value_of_keeping(season: Season, deal: Deal) -> Int {
+  temperament = season.temperament_of(deal.giver)
+  good_name = temperament.prudence * min(season.years_left(), years_remembered)
+  match season.contest.outcome(deal.flipped()) {
+    // A partner who speaks later can still hit back.
+    :pending => temperament.conscience + good_name + value_per_point_owed * deal.gets
+    :kept => temperament.conscience + good_name
+    // Nobody blames a jury for paying back a cheat, and it would like to.
+    :betrayal | :payback => -value_per_point_owed * deal.gets
+  }
+}
+
+// What it's worth to a jury to give each country the mark at each place in the scale.
+type Values = [[Int; 7]; country_count]
+
+fn best_ballot(
+  jury: Country,
+  deals: [Deal],
+  per_point: fn(Country) -> Int,
+  for_keeping: fn(Deal) -> Int,
+) -> Ballot {
+  var values: Values = [[0; 7]; country_count]
+  for singer in jury.others() {
+    value = per_point(singer)
+    for place, mark in scale { values[Int(singer)][place] = value * mark }
+  }
+
+  for deal in deals {
+    value = for_keeping(deal)
+    for place, mark in scale {
+      if mark >= deal.gives { values[Int(deal.partner)][place] += value }
+    }
+  }
+
+  best_from(Ballot.new(jury), 0, values).0
+}
+
+// Tries every way to give the marks from this place down, of which there are at most 5,040. Returns
+// the best, and what those marks are worth.
+fn best_from(ballot: Ballot, place: Int, values: Values) -> (Ballot, Int) {
+  mark = scale.get(place) else return (ballot, 0)
+  var best: (Ballot, Int)? = none
+  for singer in Country.all {
+    if not 0 < ballot.points_for(singer) <= mark { continue }
+    var tried = ballot
+    tried.award(singer, mark)
+    (finished, rest) = best_from(tried, place + 1, values)
+    value = values[Int(singer)][place] + rest
+    if best is some((_, to_beat)) and value <= to_beat { continue }
+    best = (finished, value)
+  }
+
+  best else panic("some country holds the mark")
+}

@@ -1,0 +1,79 @@
+import ./fixtures { giving }
+import ./temperaments { Temperament }
+
+// Has the juries at these two turns swap 12s, and plays until the first of them is called. The
+// partner gives `received` if it speaks earlier.
+fn at_call(
+  seed: Int,
+  years: Int,
+  turn: Int,
+  partner_turn: Int,
+  received: Points,
+) -> (Season, Deal) {
+  var season = Season.new(seed, years)
+  order = season.contest.order
+  deal = Deal { giver: order[turn], partner: order[partner_turn], gives: 12, gets: 12 }
+  season.agree(deal)
+  for jury in order[..turn] {
+    season.announce(
+      if jury == deal.partner {
+        giving(jury, deal.giver, received)
+      } else {
+        rival_ballot(season, jury)
+      }
+    )
+  }
+
+  (season, deal)
+}
+
+// Counts the seeds, out of 100, on which the jury breaks that deal.
+fn breaks(years: Int, turn: Int, partner_turn: Int, received: Points = 12) -> Int {
+  var count = 0
+  for seed in 0..100 {
+    (season, deal) = at_call(seed, years, turn, partner_turn, received)
+    count += Int(rival_ballot(season, deal.giver).points_for(deal.partner) < 12)
+  }
+
+  count
+}
+
+test "a jury that has collected its points cheats more than one that's waiting for them" {
+  expect breaks(5, turn: 4, partner_turn: 3) > breaks(5, turn: 4, partner_turn: 5) + 10
+}
+
+test "juries cheat more when there's no next year" {
+  expect breaks(1, turn: 4, partner_turn: 3) > breaks(5, turn: 4, partner_turn: 3) + 10
+}
+
+test "the last jury cheats more than an early one, as it knows who its competitors are" {
+  expect breaks(5, turn: 7, partner_turn: 0) > breaks(5, turn: 1, partner_turn: 0)
+}
+
+test "a jury that was cheated pays it back" {
+  expect breaks(5, turn: 4, partner_turn: 3, received: 1) == 100
+}
+
+test "only a close competitor is a threat" (seed: Int) {
+  (season, deal) = at_call(seed, 5, 7, 0, 12)
+  for singer in deal.giver.others() {
+    // The last jury's own total is final, and each other country is still to get about its buzz.
+    expected = season.contest.total(singer) + season.lineup.song_of(singer).buzz + 3
+    is_close = (expected - season.contest.total(deal.giver)).abs() < 14
+    expect (threat(season, deal.giver, singer) > 0) == is_close
+  }
+}
+
+test "with no deals, the marks follow the jury's wishes" (jury: Country, wishes: [i8; 8]) {
+  ballot = best_ballot(jury, [], singer => wishes[Int(singer)], _ => 0)
+  expect ballot.ranking().map(singer => wishes[Int(singer)]).reversed().is_sorted()
+}
+
+test "a promise is kept when it's worth more than the points that it moves" {
+  // Lifting Halveth from 1 point to 8 moves 7 points away from songs that are liked 10 more.
+  deal = Deal { giver: :ardovia, partner: :halveth, gives: 8, gets: 8 }
+  (value, expected) = each((69, 1), (71, 8))
+  ballot =
+    best_ballot(:ardovia, [deal], singer => if singer == :halveth { 0 } else { 10 }, _ => value)
+  expect ballot.points_for(:halveth) == expected
+}
