@@ -1,0 +1,131 @@
+// How a computer delegation judges a deal, and whom it approaches. It knows how many deals the
+// others have made, but not their terms.
+import ./countries { Country }
+import ./deals { Deal, oversold_count, top_marks }
+import ./seasons { Season }
+import ./trust { Level }
+
+// About what a song gets from a jury that has promised its top marks elsewhere.
+const points_without_deal = 3
+
+// Below this level of trust, a delegation won't be the first to pay.
+const least_trust_for_credit = 25
+
+pub type Refusal = distrusted | sold_out | too_little
+
+// All that a deal's giver weighs, apart from the terms and its trust in the partner.
+data Position {
+  pays_first: Bool,
+  is_last_year: Bool,
+  partner_deal_count: Int,
+  price_per_point: Int,
+  is_sold_out: Bool,
+}
+
+fn position_for(season: Season, deal: Deal) -> Position {
+  contest = season.contest
+  pays_first = contest.speaks_before(deal.giver, deal.partner)
+
+  // A sly delegation will sell a mark twice, if it can collect from the second buyer first.
+  allowance = Int(season.temperament_of(deal.giver) == :sly and not pays_first)
+  Position {
+    pays_first,
+    is_last_year: season.years_left() == 0,
+    partner_deal_count: contest.deals_of(deal.partner).size,
+    price_per_point: price_per_point(season, deal.giver, deal.partner),
+    is_sold_out: oversold_count(contest.deals_of(deal.giver) + [deal]) > allowance,
+  }
+}
+
+// Points cost less for a song that the seller likes, and more if the seller has a strong song of
+// its own or the buyer leads the season.
+fn price_per_point(season: Season, seller: Country, buyer: Country) -> Int {
+  leads = season.year > 1 and season.place_of(buyer) == 1
+  44
+    - season.lineup.liking(seller, buyer) / 4
+    + 3 * season.lineup.song_of(seller).buzz
+    + 10 * Int(leads)
+}
+
+// Returns what the giver expects to gain from a deal, which is negative for a bad one.
+fn gain(deal: Deal, position: Position, trust: Level) -> Int {
+  timing = if not position.pays_first { 15 } else if position.is_last_year { -15 } else { 0 }
+  belief = trust + timing - 5 * position.partner_deal_count
+  (deal.gets - points_without_deal) * belief
+    - (deal.gives - points_without_deal) * position.price_per_point
+}
+
+fn objection(deal: Deal, position: Position, trust: Level) -> Refusal? {
+  if position.pays_first and trust < least_trust_for_credit { return :distrusted }
+  if position.is_sold_out { return :sold_out }
+  if gain(deal, position, trust) < 0 { :too_little } else { none }
+}
+
+// Losing trust never wins you a deal that you'd otherwise have been refused.
+pub proof fn distrust_opens_no_doors(deal: Deal, position: Position, less: Level, more: Level) {
+  require less <= more
+
+  claim if objection(deal, position, less) is none { objection(deal, position, more) is none }
+}
+
+// Returns why the deal's giver would turn it down, or none if it would agree.
+pub fn refusal(season: Season, deal: Deal) -> Refusal? {
+  objection(deal, position_for(season, deal), season.trust.level(deal.giver, deal.partner))
+}
+
+fn worth(season: Season, deal: Deal) -> Int {
+  gain(deal, position_for(season, deal), season.trust.level(deal.giver, deal.partner))
+}
+
+// Lists all the terms that a rival would agree to with this partner.
+fn acceptable_deals(season: Season, giver: Country, partner: Country) -> List<Deal> {
+  top_marks
+    .flat_map(gives => top_marks.map(gets => Deal { giver, partner, gives, gets }))
+    .filter(deal => refusal(season, deal) is none)
+}
+
+// Returns the terms nearest to a refused deal that its giver would agree to.
+pub fn counteroffer(season: Season, refused: Deal) -> Deal? {
+  try acceptable_deals(season, refused.giver, refused.partner).min_by(deal => {
+    ((deal.gives - refused.gives).abs() + (deal.gets - refused.gets).abs(), -deal.gives)
+  })
+}
+
+// Returns the terms that are best for whichever side gains less, if there are any that suit both.
+fn fair_deal(season: Season, rival: Country, partner: Country) -> Deal? {
+  if season.contest.deal_between(rival, partner) is not none { return none }
+  try acceptable_deals(season, rival, partner)
+    .filter(deal => refusal(season, deal.flipped()) is none)
+    .max_by(deal => min(worth(season, deal), worth(season, deal.flipped())))
+}
+
+fn best_approach(season: Season, rival: Country, partners: [Country]) -> Deal? {
+  try partners
+    .filter(partner => partner != rival)
+    .filter_map(partner => fair_deal(season, rival, partner))
+    .max_by(deal => worth(season, deal))
+}
+
+// Has each rival seek a first partner. Returns the offers of those that chose the player, with the
+// player as the giver. They make no other deal until `finish_dealing`, so the offers stay good.
+pub fn open_dealing(edit season: Season, player: Country) -> List<Deal> {
+  var offers = List<Deal>(), unattached = copy Country.all[..]
+  for rival in copy season.contest.order {
+    if rival == player or not unattached.has(rival) { continue }
+    deal = best_approach(season, rival, unattached) else continue
+    unattached.retain(
+      country => country == player or (country != rival and country != deal.partner)
+    )
+    if deal.partner == player { offers.push(deal.flipped()) } else { season.agree(deal) }
+  }
+
+  offers
+}
+
+// Has each rival try for one more deal, with anyone but the player.
+pub fn finish_dealing(edit season: Season, player: Country) {
+  for rival in copy season.contest.order {
+    if rival == player { continue }
+    if best_approach(season, rival, player.others()) is some(deal) { season.agree(deal) }
+  }
+}
