@@ -1,0 +1,166 @@
+// What the viewers see of a contest: the songs, each jury's points, the scoreboard and the
+// scandals.
+import unicode
+import ./ballots { Ballot, scale }
+import ./contests { Contest }
+import ./countries { Country, country_count }
+import ./deals { Deal, oversold_count }
+import ./seasons { Season }
+
+const ordinals: [Text; country_count] = ["1st", "2nd", "3rd", "4th", "5th", "6th", "7th", "8th"]
+
+const greetings: [Text; 7] = [
+  "Good evening! What a show!",
+  "Hello? Can you hear me? Hello?",
+  "First, let me sing you a little something.",
+  "Thank you for a wonderful, wonderful night.",
+  "You both look marvelous.",
+  "It's raining here, but not in our hearts.",
+  "Our jury judged the music, and only the music.",
+]
+
+pub fn ordinal(place: Int) -> Text { ordinals[place - 1] }
+
+pub fn label(country: Country, player: Country) -> Text {
+  if country == player { "{country.title} (you)" } else { country.title }
+}
+
+// Joins the names as in "Ardovia, Brisland and Calmora".
+pub fn name_list(countries: [Country]) -> Text {
+  titles = countries.map(country => country.title)
+  if titles.size < 2 { return titles.join("") }
+  "{titles[..titles.size - 1].join(", ")} and {titles[titles.size - 1]}"
+}
+
+// Lays out a table. `layout` has an l or an r for how each column is aligned.
+pub fn columns(layout: Str, header: List<Text>, rows: [List<Text>]) -> Text {
+  alignments: List<unicode.Align> =
+    layout.bytes.map(side => if side == 'r' { :right } else { :left })
+  unicode.format_table([header] + rows, alignments)
+}
+
+pub fn programme(season: Season, player: Country) -> Text {
+  rows = season.contest.order.map(country => {
+    song = season.lineup.song_of(country)
+    turn = ordinal(season.contest.turn_of(country) + 1)
+    row: List<Text> = [turn, label(country, player), song.title, song.style, "*".repeat(song.buzz)]
+    row
+  })
+
+  "=== Year {season.year} of {season.years} ===\n\n"
+    + columns("", ["Jury", "Country", "Song", "Act", "Buzz"], rows)
+}
+
+// Reports the ballot that was announced last.
+pub fn announcement(season: Season, player: Country) -> Text {
+  contest = season.contest
+  turn = contest.ballots.size
+  ballot = contest.ballots[turn - 1]
+  greeting = greetings[(season.year + Int(ballot.jury)) % greetings.size]
+  lower_marks = scale[1..].reversed().map(mark => "{ballot.receiver_of(mark).title} {mark}")
+
+  var text = "{ordinal(turn)} jury: {label(ballot.jury, player)}\n"
+  text += "  \"This is {ballot.jury.capital} calling. {greeting}\"\n"
+  text += "  {lower_marks.join(", ")}...\n"
+  text += "  \"And our top marks, 12 points, go to {ballot.receiver_of(12).title}!\"\n"
+  for deal in contest.deals_of(ballot.jury) { text += "  {verdict(contest, deal, player)}\n" }
+
+  leaders = contest.standings()[..3].map(country => "{country.title} {contest.total(country)}")
+  own = "You are {ordinal(contest.place_of(player))} on {contest.total(player)}."
+  text + "  On top: {leaders.join(", ")}. {own}\n"
+}
+
+fn verdict(contest: Contest, deal: Deal, player: Country) -> Text {
+  heading = match contest.outcome(deal) {
+    :kept => "Kept"
+    :payback => "Broken, as payback"
+    :betrayal => "BROKEN"
+    :pending => panic("the jury has spoken")
+  }
+
+  "{heading}: {promised_and_given(contest, deal, player)}"
+}
+
+fn promised_and_given(contest: Contest, deal: Deal, player: Country) -> Text {
+  given = contest.points_given(deal.giver, deal.partner) else panic("the jury has spoken")
+  "promised {label(deal.partner, player)} {deal.gives}, gave {given}."
+}
+
+// Shows who gave what so far, with a column for each jury that has spoken.
+pub fn scoreboard(contest: Contest, player: Country) -> Text {
+  var header: List<Text> = ["", "Scoreboard", "Total"]
+  header.append(contest.ballots.map(ballot => "{ballot.jury.title[..3]} "))
+  rows = contest.standings().map(country => {
+    place = ordinal(contest.place_of(country))
+    row: List<Text> = [place, label(country, player), "{contest.total(country)}"]
+    row + contest.ballots.map(ballot => score_cell(contest, ballot, country))
+  })
+
+  grid = columns("ll" + "r".repeat(1 + contest.ballots.size), header, rows)
+  grid.lines().map(line => "{line.trim_end()}\n").join("")
+    + "(+ is a promise kept, and ! is a promise broken)\n"
+}
+
+fn score_cell(contest: Contest, ballot: Ballot, receiver: Country) -> Text {
+  if receiver == ballot.jury { return "- " }
+  points = ballot.points_for(receiver)
+  deal = contest.deal_between(ballot.jury, receiver) else return "{points} "
+  if contest.outcome(deal).is_broken { "{points}!" } else { "{points}+" }
+}
+
+pub fn winners(season: Season, player: Country) -> Text {
+  var text = ""
+  for country in Country.all.filter(country => season.contest.place_of(country) == 1) {
+    song = season.lineup.song_of(country)
+    text += "{label(country, player)} wins year {season.year} with \"{song.title}\"!\n"
+  }
+
+  text
+}
+
+// Lists a finished contest's betrayals, in the order that they happened.
+pub fn betrayals(contest: Contest, player: Country) -> Text {
+  var text = ""
+  for deal in contest.order.flat_map(jury => contest.deals_of(jury)) {
+    if contest.outcome(deal) != :betrayal { continue }
+    text += "  {label(deal.giver, player)} {promised_and_given(contest, deal, player)}\n"
+    text += "    {gossip(contest, deal)}\n"
+  }
+
+  if text.is_empty() {
+    "No betrayals this year. The press is inconsolable.\n"
+  } else {
+    "Betrayals\n" + text
+  }
+}
+
+fn gossip(contest: Contest, deal: Deal) -> Text {
+  (cheat, victim) = (deal.giver.title, deal.partner.title)
+  received = contest.points_given(deal.partner, deal.giver) else panic("the contest is over")
+  given = contest.points_given(deal.giver, deal.partner) else panic("the contest is over")
+  var text = match contest.outcome(deal.flipped()) {
+    :kept if contest.speaks_before(deal.partner, deal.giver) =>
+      "It had already pocketed {received}."
+    :kept => "{victim} still paid up, with {received}."
+    else => "{victim} hit back with {received}."
+  }
+
+  lead = contest.total(deal.giver) - contest.total(deal.partner)
+  if oversold_count(contest.deals_of(deal.giver)) > 0 {
+    text += " {cheat} had sold more than it owned."
+  } else if 0 < lead <= deal.gives - given {
+    text += " {cheat} finished just {lead} ahead of {victim}."
+  }
+
+  text
+}
+
+pub fn season_table(season: Season, player: Country) -> Text {
+  rows = season.standings().map(country => {
+    record = season.record_of(country)
+    row: List<Text> = [ordinal(season.place_of(country)), label(country, player)]
+    row + [record.crowns, record.wins, record.kept, record.betrayals].map(count => "{count}")
+  })
+
+  columns("llrrrr", ["", "Season", "Crowns", "Wins", "Promises kept", "Betrayals"], rows)
+}

@@ -1,0 +1,53 @@
+import ./fixtures { giving, skip_to }
+
+// Ardovia keeps its word to Brisland, which pockets the points and gives 1 back.
+fn after_two_juries() -> Contest {
+  var contest = Contest.new(Country.all)
+  contest.agree(Deal { giver: :ardovia, partner: :brisland, gives: 10, gets: 12 })
+  contest.announce(giving(:ardovia, :brisland, 12))
+  contest.announce(giving(:brisland, :ardovia, 1))
+  contest
+}
+
+test "the scoreboard marks the promises, and shows only juries that have spoken" {
+  expect scoreboard(after_two_juries(), :ardovia) == """
+         Scoreboard     Total  Ard   Bri
+    1st  Calmora           20   10    10
+    2nd  Drevnia           16    8     8
+    3rd  Halveth           13    1    12
+    4th  Brisland          12   12+    -
+    4th  Elvany            12    6     6
+    6th  Fjorden            8    4     4
+    7th  Galuria            4    2     2
+    8th  Ardovia (you)      1    -     1!
+    (+ is a promise kept, and ! is a promise broken)
+
+    """
+}
+
+test "a betrayal is reported with what was promised and what was given" {
+  var contest = after_two_juries()
+  skip_to(edit contest, :halveth)
+  contest.announce(Ballot.new(:halveth))
+  expect betrayals(contest, :ardovia) == """
+    Betrayals
+      Brisland promised Ardovia (you) 12, gave 1.
+        It had already pocketed 12.
+
+    """
+}
+
+test "a jury reads its marks from the lowest up, and then hears the verdict" {
+  var season = Season.new(1, 1)
+  (jury, partner) = (season.contest.order[0], season.contest.order[1])
+  season.agree(Deal { giver: jury, partner, gives: 8, gets: 8 })
+  season.announce(giving(jury, partner, 1))
+  lines = announcement(season, jury)
+  expect lines.starts_with("1st jury: {jury.title} (you)\n")
+  expect lines.contains("\n  {partner.title} 1, ")
+  expect lines.contains("\n  BROKEN: promised {partner.title} 8, gave 1.\n")
+  expect lines.ends_with("You are 8th on 0.\n")
+}
+
+expect name_list([:elvany]) == "Elvany"
+expect name_list([:ardovia, :elvany, :halveth]) == "Ardovia, Elvany and Halveth"
