@@ -24,6 +24,17 @@ pub fn rival_ballot(season: Season, jury: Country) -> Ballot {
   )
 }
 
+// Returns the player's first draft. It keeps as many promises as it can, favoring partners who
+// haven't cheated, and otherwise follows the jury's taste.
+pub fn suggested_ballot(season: Season, jury: Country) -> Ballot {
+  best_ballot(
+    jury,
+    season.contest.deals_of(jury),
+    singer => season.lineup.liking(jury, singer),
+    deal => if season.contest.outcome(deal.flipped()).is_broken { 900_000 } else { 1_000_000 },
+  )
+}
+
 // Guesses a country's final total from the live scoreboard, and its buzz for the juries to come.
 fn forecast(season: Season, country: Country) -> Int {
   contest = season.contest

@@ -1,5 +1,5 @@
+import ./deals { TopMark, oversold_count }
 import ./fixtures { giving }
-import ./temperaments { Temperament }
 
 // Has the juries at these two turns swap 12s, and plays until the first of them is called. The
 // partner gives `received` if it speaks earlier.
@@ -76,4 +76,21 @@ test "a promise is kept when it's worth more than the points that it moves" {
   ballot =
     best_ballot(:ardovia, [deal], singer => if singer == :halveth { 0 } else { 10 }, _ => value)
   expect ballot.points_for(:halveth) == expected
+}
+
+test "the player's draft breaks only the promises that it has to" (
+  seed: Int,
+  promised: [TopMark?; 7],
+) {
+  var season = Season.new(seed, 1)
+  for at, partner in Country.ardovia.others() {
+    if promised[at] is some(gives) {
+      season.agree(Deal { giver: :ardovia, partner, gives, gets: 8 })
+    }
+  }
+
+  promises = season.contest.deals_of(:ardovia)
+  ballot = suggested_ballot(season, :ardovia)
+  expect promises.count(deal => ballot.points_for(deal.partner) < deal.gives)
+    == oversold_count(promises)
 }

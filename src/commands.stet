@@ -1,0 +1,63 @@
+// Reads a line that the player typed.
+import ./ballots { Points, scale }
+import ./countries { Country, find_country }
+
+pub type Mark = Points where scale.has(it)
+
+pub type Command =
+  | give(Country, Mark)
+  | rank(List<Country>)
+  | announce
+  | next
+  | look
+  | season
+  | help
+  | quit
+
+// Every reason for which a line can be refused.
+pub table Mistake | message: Str {
+  unknown_command | "That's not a command. Type 'help' for the list."
+  unknown_country | "There's no such country. An initial from A to H will do."
+  bad_give        | "Write it as 'give Calmora 12'. The marks are 12, 10, 8, 6, 4, 2 and 1."
+  bad_rank        | "Name each country once, from the top down, as in 'rank Calmora Elvany'."
+  own_country     | "That's your own country. Nice try."
+  wrong_moment    | "You can't do that just now."
+}
+
+pub fn parse(line: Str) -> Command {
+  words = line.lower_ascii().replace(",", " ").words().map(word => Text(word))
+  match words {
+    ["give", country, mark] => :give(parse_country(country), parse_mark(mark))
+    ["give", ..] => fail Mistake.bad_give
+    ["rank", ..] => :rank(parse_ranking(words[1..]))
+    ["announce"] => :announce
+    [] | ["next"] => :next
+    ["look"] => :look
+    ["season"] => :season
+    ["help"] | ["?"] => :help
+    ["quit"] => :quit
+    else => fail Mistake.unknown_command
+  }
+}
+
+fn parse_country(word: Str) -> Country { find_country(word) else fail Mistake.unknown_country }
+
+fn parse_mark(word: Str) -> Mark {
+  number = word.to_int() else fail Mistake.bad_give
+  Mark.of(number) else fail Mistake.bad_give
+}
+
+fn parse_ranking(words: [Text]) -> List<Country> {
+  ranking = words.map(word => parse_country(word))
+  if ranking.is_empty() or Set.of(ranking).size < ranking.size { fail Mistake.bad_rank }
+  ranking
+}
+
+expect parse("  GIVE cal 12 ") == :give(:calmora, 12)
+expect parse("rank h, b,Elvany") == :rank([:halveth, :brisland, :elvany])
+expect parse("") == :next
+expect parse("give c 7") fails Mistake.bad_give
+expect parse("give c 99999999999999999999") fails Mistake.bad_give
+expect parse("give z 12") fails Mistake.unknown_country
+expect parse("rank b brisland") fails Mistake.bad_rank
+expect parse("sing") fails Mistake.unknown_command

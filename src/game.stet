@@ -1,0 +1,149 @@
+// The game as a conversation: a line goes in and some lines come out. It uses no ports.
+import ./ballots { Ballot }
+import ./bargaining
+import ./briefings
+import ./broadcast { name_list, ordinal }
+import ./commands { Command, Mistake }
+import ./countries { Country }
+import ./juries
+import ./seasons { Record, Season, Years }
+import ./temperaments { Temperament }
+
+// What the game is waiting for.
+pub type Phase = voting(Ballot) | interval | over
+
+pub type Game {
+  pub readonly player: Country,
+  pub readonly season: Season,
+  pub readonly phase: Phase,
+}
+
+// Returns a new game, and its opening lines.
+pub fn start(seed: Int, years: Years, player: Country) -> (Game, Text) {
+  var game = Game { player, season: Season.new(seed, years), phase: :interval }
+  welcome = "AND OUR TOP MARKS (seed {seed})\n\nYou lead {player.title}'s delegation.\n\n"
+  text = welcome + game.open_year()
+  (game, text + game.prompt())
+}
+
+pub fn Game.respond(edit self, line: Str) -> Text {
+  reply = @perform(commands.parse(line)) catch mistake { "{mistake.message}\n" }
+  reply + @prompt()
+}
+
+fn Game.prompt(self) -> Text {
+  match @phase {
+    :voting(_) => "\n> give COUNTRY POINTS, rank COUNTRY..., or announce\n"
+    :interval => "\n> Press Enter for year {@season.year + 1}\n"
+    :over => ""
+  }
+}
+
+fn Game.perform(edit self, command: Command) -> Text {
+  // A line that's refused changes nothing.
+  claim if fails { identical(self, old self) }
+
+  match command {
+    :give(country, mark) => {
+      var ballot = @draft_for([country])
+      ballot.award(country, mark)
+      @show_draft(ballot)
+    }
+    :rank(leaders) => {
+      var ballot = @draft_for(leaders)
+      ballot.put_first(leaders)
+      @show_draft(ballot)
+    }
+    :announce => {
+      ballot = @draft_for([])
+      @announce(ballot) + @call_juries()
+    }
+    :next => {
+      if @phase is not :interval { fail Mistake.wrong_moment }
+      @season.begin_next_year()
+      @open_year()
+    }
+    :look => @view()
+    :season => @season_so_far()
+    :help => briefings.help
+    :quit => {
+      @phase = :over
+      "Your delegation slips out by the stage door.\n"
+    }
+  }
+}
+
+// Returns the player's draft, if it may now give points to these countries.
+fn Game.draft_for(self, receivers: [Country]) -> Ballot {
+  :voting(ballot) = @phase else fail Mistake.wrong_moment
+  if receivers.has(@player) { fail Mistake.own_country }
+  ballot
+}
+
+fn Game.show_draft(edit self, ballot: Ballot) -> Text {
+  @phase = :voting(ballot)
+  briefings.draft(@season.contest, ballot)
+}
+
+fn Game.open_year(edit self) -> Text {
+  _ = bargaining.open_dealing(edit @season, @player)
+  bargaining.finish_dealing(edit @season, @player)
+  broadcast.programme(@season, @player) + "\n" + @call_juries()
+}
+
+// Has the juries speak, until it's the player's turn or the contest is over.
+fn Game.call_juries(edit self) -> Text {
+  var text = ""
+  while @season.contest.next_jury() is some(jury) {
+    if jury == @player {
+      @phase = :voting(juries.suggested_ballot(@season, jury))
+      return text + "\"{jury.capital}, may we have your points, please?\"\n\n" + @view()
+    }
+
+    text += @announce(juries.rival_ballot(@season, jury))
+  }
+
+  @phase = if @season.years_left() > 0 { :interval } else { :over }
+  text + @view() + if @phase is :over { "\n" + @finale() } else { "" }
+}
+
+fn Game.announce(edit self, ballot: Ballot) -> Text {
+  @season.announce(ballot)
+  broadcast.announcement(@season, @player) + "\n"
+}
+
+fn Game.view(self) -> Text {
+  contest = @season.contest
+  match @phase {
+    :voting(ballot) if contest.ballots.is_empty() => briefings.draft(contest, ballot)
+    :voting(ballot) =>
+      broadcast.scoreboard(contest, @player) + "\n" + briefings.draft(contest, ballot)
+    :interval | :over => [
+      broadcast.winners(@season, @player),
+      broadcast.scoreboard(contest, @player),
+      broadcast.betrayals(contest, @player),
+      @season_so_far(),
+    ].join("\n")
+  }
+}
+
+fn Game.season_so_far(self) -> Text { broadcast.season_table(@season, @player) }
+
+fn Game.finale(self) -> Text {
+  var text = "The memoirs come out, and show who you were dealing with.\n"
+  for temperament in Temperament.all {
+    rivals = @player.others().filter(rival => @season.temperament_of(rival) == temperament)
+    text += "  The {temperament.name}: {name_list(rivals)}\n"
+  }
+
+  champions = Country.all.filter(country => @season.place_of(country) == 1)
+  name = match @season.record_of(@player) {
+    Record { betrayals: 0, kept: 0, .. } => "and nobody ever had your word to test"
+    Record { betrayals: 0, .. } => "with clean hands"
+    Record { betrayals, .. } => "with {betrayals.with_noun("betrayal", "betrayals")} to your name"
+  }
+
+  text
+    + "\nThe season goes to {name_list(champions)}.\n"
+    + "You finish {ordinal(@season.place_of(@player))}, {name}.\n"
+}
