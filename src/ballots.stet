@@ -3,9 +3,10 @@
 import ./countries { Country, country_count }
 
 pub type Points = Int where 0 <= it <= 12
+pub type Mark = Points where it is 12 | 10 | 8 | 6 | 4 | 2 | 1
 
 // The marks that every jury gives, from the highest down.
-pub const scale: [Points; 7] = [12, 10, 8, 6, 4, 2, 1]
+pub const scale: [Mark; 7] = [12, 10, 8, 6, 4, 2, 1]
 
 pub type Ballot { pub readonly jury: Country, points: [Points; country_count] }
   // A jury gives nothing to itself, and every mark exactly once.
@@ -23,16 +24,15 @@ pub fn Ballot.new(jury: Country) -> Ballot {
 
 pub fn Ballot.points_for(self, country: Country) -> Points { @points[Int(country)] }
 
-pub fn Ballot.receiver_of(self, mark: Points) -> Country {
-  require scale.has(mark)
+pub fn Ballot.receiver_of(self, mark: Mark) -> Country {
   claim @points_for(result) == mark and result != @jury
 
   Country.all[@points.find(mark) else panic("every mark is given")]
 }
 
 // Gives the mark to this country. Whoever held it gets the country's old mark.
-pub fn Ballot.award(edit self, country: Country, mark: Points) {
-  require country != @jury, scale.has(mark)
+pub fn Ballot.award(edit self, country: Country, mark: Mark) {
+  require country != @jury
   claim @jury == old @jury and @points_for(country) == mark
 
   holder = @receiver_of(mark)
@@ -52,9 +52,7 @@ pub fn Ballot.put_first(edit self, leaders: [Country]) {
 }
 
 // The spec's rule, in the words of the calls that the rest of the program makes.
-pub proof fn every_mark_is_given_once(ballot: Ballot, mark: Points) {
-  require [12, 10, 8, 6, 4, 2, 1].has(mark)
-
+pub proof fn every_mark_is_given_once(ballot: Ballot, mark: Mark) {
   claim ballot.points_for(ballot.jury) == 0
   claim Country.all.count(country => ballot.points_for(country) == mark) == 1
 }

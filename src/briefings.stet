@@ -1,25 +1,95 @@
 // What only the player's delegation sees.
 import ./ballots { Ballot }
-import ./broadcast { columns }
+import ./bargaining { Refusal }
+import ./broadcast { columns, name_list }
 import ./contests { Contest }
-import ./deals { Deal }
+import ./countries { Country }
+import ./deals { Deal, oversold_count }
+import ./green_room { Answer, GreenRoom }
+import ./seasons { Season }
+
+pub const introduction: Str = """
+  Trade promises of 8, 10 or 12 points in the green room, and then decide what to
+  honor when your jury is called. Juries speak in order, so the late ones see who
+  paid before they pay. Everyone remembers a betrayal. Type 'help' at any time.
+
+  """
 
 pub const help: Str = """
+  In the green room
+    offer COUNTRY GIVE GET   spend a meeting on a deal: 'offer c 12 10' promises
+                             Calmora at least 12, for at least 10 back
+    accept COUNTRY           take an offer that's on the table, which is free
+    done                     start the show
   When your jury is called
-    give COUNTRY POINTS    swap marks so that a country gets these: give c 12
-    rank COUNTRY...        move countries to the top of your ballot: rank c e b
-    announce               read out the ballot as it stands
+    give COUNTRY POINTS      swap marks so that a country gets these: 'give c 12'
+    rank COUNTRY...          move countries to the top of the draft: 'rank c e b'
+    announce                 read out the draft as it stands
   After a contest
-    next                   go on to next year (so does an empty line)
+    next                     go on to next year (so does an empty line)
   At any time
-    look                   show where things stand
-    season                 show the season so far
+    look                     show where things stand
+    season                   show the season so far
     help, quit
 
   Each jury gives 12, 10, 8, 6, 4, 2 and 1 points. Places in a contest earn
   10, 7, 5, 4, 3, 2, 1 and 0 crowns, and the most crowns wins the season.
 
   """
+
+pub fn delegations(season: Season, player: Country) -> Text {
+  contest = season.contest
+  rows = contest.order.filter(country => country != player).map(rival => {
+    partners = contest.deals_of(rival).map(deal => deal.partner)
+    record = season.record_of(rival)
+    row: List<Text> = [
+      rival.title,
+      if contest.speaks_before(rival, player) { "before you" } else { "after you" },
+      "{season.trust.level(rival, player)}%",
+      "{record.kept}",
+      "{record.betrayals}",
+      name_list(partners.filter(partner => partner != player)),
+    ]
+    row
+  })
+
+  columns("llrrrl", ["Green room", "Speaks", "Trusts you", "Kept", "Betrayed", "Seen with"], rows)
+}
+
+pub fn open_business(contest: Contest, room: GreenRoom, player: Country) -> Text {
+  agreed = contest.deals_of(player)
+  var text = ""
+  for deal in agreed { text += "Deal with {terms(deal)}\n" }
+  for offer in room.offers { text += "Offer from {terms(offer)}\n" }
+  if text.is_empty() { return "You have no deals, and no offers.\n" }
+
+  excess = oversold_count(agreed)
+  if excess > 0 {
+    text += "You've sold more than you own, and must break {excess.with_noun("promise", "promises")}.\n"
+  }
+
+  text
+}
+
+fn terms(deal: Deal) -> Text {
+  "{deal.partner.title}: you give {deal.gives}, they give {deal.gets}."
+}
+
+pub fn reply(rival: Country, answer: Answer) -> Text {
+  words = match answer {
+    :agreed => "We have a deal. We never spoke."
+    :refused(reason) => "{excuse(reason)} No deal."
+    :countered(reason, deal) => "{excuse(reason)} Say your {deal.gives} for our {deal.gets}?"
+  }
+
+  "{rival.title}: \"{words}\"\n"
+}
+
+table excuse(reason: Refusal) -> Str {
+  :distrusted => "Pay first, and take your word for the rest? Not with your record."
+  :sold_out   => "Those points are spoken for."
+  :too_little => "That isn't worth our while."
+}
 
 // Shows a draft ballot, and what announcing it would do.
 pub fn draft(contest: Contest, ballot: Ballot) -> Text {

@@ -1,10 +1,12 @@
 // Reads a line that the player typed.
-import ./ballots { Points, scale }
+import ./ballots { Mark }
 import ./countries { Country, find_country }
-
-pub type Mark = Points where scale.has(it)
+import ./deals { TopMark }
 
 pub type Command =
+  | offer(Country, gives: TopMark, gets: TopMark)
+  | accept(Country)
+  | done
   | give(Country, Mark)
   | rank(List<Country>)
   | announce
@@ -18,6 +20,11 @@ pub type Command =
 pub table Mistake | message: Str {
   unknown_command | "That's not a command. Type 'help' for the list."
   unknown_country | "There's no such country. An initial from A to H will do."
+  bad_offer       | "Write it as 'offer Calmora 12 10': you give 12 and get 10. Deals are for 8, 10 or 12."
+  bad_accept      | "Name one country, as in 'accept Calmora'."
+  no_offer        | "They have no offer on the table."
+  already_dealt   | "You already have a deal with them this year."
+  no_meetings     | "There's no time for another meeting."
   bad_give        | "Write it as 'give Calmora 12'. The marks are 12, 10, 8, 6, 4, 2 and 1."
   bad_rank        | "Name each country once, from the top down, as in 'rank Calmora Elvany'."
   own_country     | "That's your own country. Nice try."
@@ -27,6 +34,13 @@ pub table Mistake | message: Str {
 pub fn parse(line: Str) -> Command {
   words = line.lower_ascii().replace(",", " ").words().map(word => Text(word))
   match words {
+    ["offer", country, gives, gets] => {
+      :offer(parse_country(country), parse_top_mark(gives), parse_top_mark(gets))
+    }
+    ["offer", ..] => fail Mistake.bad_offer
+    ["accept", country] => :accept(parse_country(country))
+    ["accept", ..] => fail Mistake.bad_accept
+    ["done"] => :done
     ["give", country, mark] => :give(parse_country(country), parse_mark(mark))
     ["give", ..] => fail Mistake.bad_give
     ["rank", ..] => :rank(parse_ranking(words[1..]))
@@ -42,6 +56,11 @@ pub fn parse(line: Str) -> Command {
 
 fn parse_country(word: Str) -> Country { find_country(word) else fail Mistake.unknown_country }
 
+fn parse_top_mark(word: Str) -> TopMark {
+  number = word.to_int() else fail Mistake.bad_offer
+  TopMark.of(number) else fail Mistake.bad_offer
+}
+
 fn parse_mark(word: Str) -> Mark {
   number = word.to_int() else fail Mistake.bad_give
   Mark.of(number) else fail Mistake.bad_give
@@ -55,6 +74,9 @@ fn parse_ranking(words: [Text]) -> List<Country> {
 
 expect parse("  GIVE cal 12 ") == :give(:calmora, 12)
 expect parse("rank h, b,Elvany") == :rank([:halveth, :brisland, :elvany])
+expect parse("offer d 12 8") == :offer(:drevnia, 12, 8)
+expect parse("offer d 12 6") fails Mistake.bad_offer
+expect parse("offer d 12") fails Mistake.bad_offer
 expect parse("") == :next
 expect parse("give c 7") fails Mistake.bad_give
 expect parse("give c 99999999999999999999") fails Mistake.bad_give

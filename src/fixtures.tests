@@ -1,10 +1,10 @@
 // Helpers for setting a scene.
-import ./ballots { Ballot, Points }
+import ./ballots { Ballot, Mark }
 import ./contests { Contest }
 import ./countries { Country }
 
 // Returns a ballot that gives this mark to this country.
-pub fn giving(jury: Country, receiver: Country, mark: Points) -> Ballot {
+pub fn giving(jury: Country, receiver: Country, mark: Mark) -> Ballot {
   var ballot = Ballot.new(jury)
   ballot.award(receiver, mark)
   ballot

@@ -5,12 +5,14 @@ import ./briefings
 import ./broadcast { name_list, ordinal }
 import ./commands { Command, Mistake }
 import ./countries { Country }
+import ./deals { Deal }
+import ./green_room { GreenRoom }
 import ./juries
 import ./seasons { Record, Season, Years }
 import ./temperaments { Temperament }
 
 // What the game is waiting for.
-pub type Phase = voting(Ballot) | interval | over
+pub type Phase = dealing(GreenRoom) | voting(Ballot) | interval | over
 
 pub type Game {
   pub readonly player: Country,
@@ -21,8 +23,8 @@ pub type Game {
 // Returns a new game, and its opening lines.
 pub fn start(seed: Int, years: Years, player: Country) -> (Game, Text) {
   var game = Game { player, season: Season.new(seed, years), phase: :interval }
-  welcome = "AND OUR TOP MARKS (seed {seed})\n\nYou lead {player.title}'s delegation.\n\n"
-  text = welcome + game.open_year()
+  welcome = "AND OUR TOP MARKS (seed {seed})\n\nYou lead {player.title}'s delegation.\n"
+  text = welcome + briefings.introduction + "\n" + game.open_year()
   (game, text + game.prompt())
 }
 
@@ -33,6 +35,11 @@ pub fn Game.respond(edit self, line: Str) -> Text {
 
 fn Game.prompt(self) -> Text {
   match @phase {
+    :dealing(room) if room.meetings_left > 0 => {
+      meetings = room.meetings_left.with_noun("meeting", "meetings")
+      "\n> offer COUNTRY GIVE GET ({meetings} left), accept COUNTRY, or done\n"
+    }
+    :dealing(_) => "\n> accept COUNTRY, or done\n"
     :voting(_) => "\n> give COUNTRY POINTS, rank COUNTRY..., or announce\n"
     :interval => "\n> Press Enter for year {@season.year + 1}\n"
     :over => ""
@@ -44,6 +51,21 @@ fn Game.perform(edit self, command: Command) -> Text {
   claim if fails { identical(self, old self) }
 
   match command {
+    :offer(partner, gives, gets) => {
+      var room = @room_for([partner])
+      answer = room.propose(edit @season, Deal { giver: @player, partner, gives, gets })
+      briefings.reply(partner, answer) + @show_room(room)
+    }
+    :accept(partner) => {
+      var room = @room_for([partner])
+      room.accept(edit @season, partner)
+      briefings.reply(partner, :agreed) + @show_room(room)
+    }
+    :done => {
+      _ = @room_for([])
+      bargaining.finish_dealing(edit @season, @player)
+      "The songs are sung, and the lines are open to the juries.\n\n" + @call_juries()
+    }
     :give(country, mark) => {
       var ballot = @draft_for([country])
       ballot.award(country, mark)
@@ -73,6 +95,18 @@ fn Game.perform(edit self, command: Command) -> Text {
   }
 }
 
+// Returns the green room, if the player may now deal with these countries.
+fn Game.room_for(self, partners: [Country]) -> GreenRoom {
+  :dealing(room) = @phase else fail Mistake.wrong_moment
+  if partners.has(@player) { fail Mistake.own_country }
+  room
+}
+
+fn Game.show_room(edit self, room: GreenRoom) -> Text {
+  @phase = :dealing(room)
+  "\n" + briefings.open_business(@season.contest, room, @player)
+}
+
 // Returns the player's draft, if it may now give points to these countries.
 fn Game.draft_for(self, receivers: [Country]) -> Ballot {
   :voting(ballot) = @phase else fail Mistake.wrong_moment
@@ -86,9 +120,8 @@ fn Game.show_draft(edit self, ballot: Ballot) -> Text {
 }
 
 fn Game.open_year(edit self) -> Text {
-  _ = bargaining.open_dealing(edit @season, @player)
-  bargaining.finish_dealing(edit @season, @player)
-  broadcast.programme(@season, @player) + "\n" + @call_juries()
+  @phase = :dealing(GreenRoom.open(edit @season, @player))
+  @view()
 }
 
 // Has the juries speak, until it's the player's turn or the contest is over.
@@ -115,6 +148,11 @@ fn Game.announce(edit self, ballot: Ballot) -> Text {
 fn Game.view(self) -> Text {
   contest = @season.contest
   match @phase {
+    :dealing(room) => [
+      broadcast.programme(@season, @player),
+      briefings.delegations(@season, @player),
+      briefings.open_business(contest, room, @player),
+    ].join("\n")
     :voting(ballot) if contest.ballots.is_empty() => briefings.draft(contest, ballot)
     :voting(ballot) =>
       broadcast.scoreboard(contest, @player) + "\n" + briefings.draft(contest, ballot)

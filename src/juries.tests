@@ -8,7 +8,7 @@ fn at_call(
   years: Int,
   turn: Int,
   partner_turn: Int,
-  received: Points,
+  received: ballots.Mark,
 ) -> (Season, Deal) {
   var season = Season.new(seed, years)
   order = season.contest.order
@@ -28,7 +28,7 @@ fn at_call(
 }
 
 // Counts the seeds, out of 100, on which the jury breaks that deal.
-fn breaks(years: Int, turn: Int, partner_turn: Int, received: Points = 12) -> Int {
+fn breaks(years: Int, turn: Int, partner_turn: Int, received: ballots.Mark = 12) -> Int {
   var count = 0
   for seed in 0..100 {
     (season, deal) = at_call(seed, years, turn, partner_turn, received)

@@ -1,7 +1,7 @@
 import ./fixtures { giving }
 
 // Plays a contest in which Ardovia and Brisland swap 12s, and Brisland really gives this mark.
-fn play_swap(edit season: Season, mark: ballots.Points) {
+fn play_swap(edit season: Season, mark: ballots.Mark) {
   season.agree(Deal { giver: :ardovia, partner: :brisland, gives: 12, gets: 12 })
   while season.contest.next_jury() is some(jury) {
     season.announce(match jury {

@@ -1,0 +1,26 @@
+fn generous(partner: Country) -> Deal { Deal { giver: :ardovia, partner, gives: 12, gets: 8 } }
+
+test "meetings run out, and the player may oversell" (seed: Int) {
+  var season = Season.new(seed, 5)
+  var room = GreenRoom.open(edit season, :ardovia)
+  for partner in Country.all[1..5] {
+    expect room.propose(edit season, generous(partner)) == :agreed
+  }
+
+  expect deals.oversold_count(season.contest.deals_of(:ardovia)) == 3
+  expect room.propose(edit season, generous(:brisland)) fails Mistake.already_dealt
+  expect room.propose(edit season, generous(:halveth)) fails Mistake.no_meetings
+}
+
+test "a counteroffer binds nobody until it's accepted, which happens once" {
+  var season = Season.new(1, 5)
+  var room = GreenRoom.open(edit season, :ardovia)
+  greedy = Deal { giver: :ardovia, partner: :brisland, gives: 8, gets: 12 }
+  :countered(_, counter) = room.propose(edit season, greedy) else panic("expected a counteroffer")
+  expect season.contest.deals_of(:ardovia).is_empty()
+
+  room.accept(edit season, :brisland)
+  expect season.contest.deals_of(:ardovia) == [counter]
+  expect room.meetings_left == 3
+  expect room.accept(edit season, :brisland) fails Mistake.no_offer
+}
