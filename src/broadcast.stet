@@ -2,6 +2,7 @@
 // scandals.
 import unicode
 import ./ballots { Ballot, scale }
+import ./blocs
 import ./contests { Contest }
 import ./countries { Country, country_count }
 import ./deals { Deal, oversold_count }
@@ -163,4 +164,28 @@ pub fn season_table(season: Season, player: Country) -> Text {
   })
 
   columns("llrrrr", ["", "Season", "Crowns", "Wins", "Promises kept", "Betrayals"], rows)
+}
+
+pub fn voting_blocs(recent: [Contest], player: Country) -> Text {
+  if recent.size < blocs.least_contests { return "It's too early to speak of voting blocs.\n" }
+  found = blocs.find(recent)
+  if found.is_empty() {
+    return "No voting bloc has held over the last {recent.size} years.\n"
+  }
+
+  var text = "Voting blocs, over the last {recent.size} years\n"
+  for bloc in found {
+    size = bloc.members.size
+    act = match size {
+      2 => "Duet"
+      3 => "Trio"
+      else => "Chorus"
+    }
+
+    average = F64(bloc.points) / F64(size * (size - 1) * recent.size)
+    names = bloc.members.map(member => label(member, player)).join(" + ")
+    text += "  {act}: {names}, trading {average.to_fixed(1)} points a vote\n"
+  }
+
+  text
 }

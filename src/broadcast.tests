@@ -51,3 +51,14 @@ test "a jury reads its marks from the lowest up, and then hears the verdict" {
 
 expect name_list([:elvany]) == "Elvany"
 expect name_list([:ardovia, :elvany, :halveth]) == "Ardovia, Elvany and Halveth"
+
+test "a bloc is shown with the average that its members trade" {
+  var contest = Contest.new(Country.all)
+  skip_to(edit contest, :halveth)
+  contest.announce(Ballot.new(:halveth))
+  expect voting_blocs([contest, contest], :ardovia) == """
+    Voting blocs, over the last 2 years
+      Chorus: Ardovia (you) + Brisland + Calmora + Drevnia, trading 10.0 points a vote
+
+    """
+}

@@ -165,7 +165,9 @@ fn Game.view(self) -> Text {
   }
 }
 
-fn Game.season_so_far(self) -> Text { broadcast.season_table(@season, @player) }
+fn Game.season_so_far(self) -> Text {
+  broadcast.season_table(@season, @player) + "\n" + broadcast.voting_blocs(@season.recent, @player)
+}
 
 fn Game.finale(self) -> Text {
   var text = "The memoirs come out, and show who you were dealing with.\n"

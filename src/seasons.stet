@@ -2,6 +2,7 @@
 import arrays
 import random { Rng }
 import ./ballots { Ballot }
+import ./blocs
 import ./contests { Contest, Order }
 import ./countries { Country, country_count }
 import ./deals { Deal }
@@ -23,6 +24,7 @@ pub type Season {
   pub readonly lineup: Lineup,
   pub readonly contest: Contest,
   pub readonly trust: Trust = Trust.new(),
+  pub readonly recent: List<Contest> = [],  // the latest finished contests, for finding blocs
   records: [Record; country_count] = [Record {}; country_count],
   temperaments: [Temperament; country_count],
   rng: Rng,
@@ -64,7 +66,10 @@ pub fn Season.announce(edit self, ballot: Ballot) {
 
   @contest.announce(ballot)
   @trust.hear(ballot.jury, conduct_of(@contest, ballot.jury))
-  if @contest.next_jury() is none { add_results(edit @records, @contest) }
+  if @contest.next_jury() is none {
+    add_results(edit @records, @contest)
+    @recent = copy (@recent + [@contest]).last_items(blocs.contests_considered)
+  }
 }
 
 fn conduct_of(contest: Contest, jury: Country) -> Conduct {

@@ -35,3 +35,16 @@ test "crowns add up over the years" {
   expect season.standings()[..2] == [:brisland, :calmora]
   expect season.years_left() == 0
 }
+
+test "a bloc forms in two years, and is forgotten once its points stop" {
+  var season = Season.new(1, 5), is_bloc = List<Bool>()
+  marks: List<ballots.Mark> = [12, 12, 12, 1, 1]
+  for mark in marks {
+    play_swap(edit season, mark)
+    is_bloc.push(blocs.find(season.recent)
+      .any(bloc => bloc.members.starts_with([:ardovia, :brisland])))
+    if season.years_left() > 0 { season.begin_next_year() }
+  }
+
+  expect is_bloc == [false, true, true, true, false]
+}
