@@ -25,8 +25,9 @@ pub const help: Str = """
     give COUNTRY POINTS      swap marks so that a country gets these: 'give c 12'
     rank COUNTRY...          move countries to the top of the draft: 'rank c e b'
     announce                 read out the draft as it stands
-  After a contest
-    next                     go on to next year (so does an empty line)
+  While you watch
+    next, or an empty line   go on to the next jury, or the next year
+    skip                     hear every jury up to your own, or the results
   At any time
     look                     show where things stand
     season                   show the season so far

@@ -11,6 +11,7 @@ pub type Command =
   | rank(List<Country>)
   | announce
   | next
+  | skip
   | look
   | season
   | help
@@ -46,6 +47,7 @@ pub fn parse(line: Str) -> Command {
     ["rank", ..] => :rank(parse_ranking(words[1..]))
     ["announce"] => :announce
     [] | ["next"] => :next
+    ["skip"] => :skip
     ["look"] => :look
     ["season"] => :season
     ["help"] | ["?"] => :help

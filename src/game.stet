@@ -2,7 +2,7 @@
 import ./ballots { Ballot }
 import ./bargaining
 import ./briefings
-import ./broadcast { name_list, ordinal }
+import ./broadcast { label, name_list, ordinal }
 import ./commands { Command, Mistake }
 import ./countries { Country }
 import ./deals { Deal }
@@ -12,7 +12,7 @@ import ./seasons { Record, Season, Years }
 import ./temperaments { Temperament }
 
 // What the game is waiting for.
-pub type Phase = dealing(GreenRoom) | voting(Ballot) | interval | over
+pub type Phase = dealing(GreenRoom) | listening | voting(Ballot) | interval | over
 
 pub type Game {
   pub readonly player: Country,
@@ -40,6 +40,10 @@ fn Game.prompt(self) -> Text {
       "\n> offer COUNTRY GIVE GET ({meetings} left), accept COUNTRY, or done\n"
     }
     :dealing(_) => "\n> accept COUNTRY, or done\n"
+    :listening => match @season.contest.next_jury() {
+      some(jury) => "\n> Press Enter to call {label(jury, @player)}, or skip\n"
+      none => "\n> Press Enter for the results\n"
+    }
     :voting(_) => "\n> give COUNTRY POINTS, rank COUNTRY..., or announce\n"
     :interval => "\n> Press Enter for year {@season.year + 1}\n"
     :over => ""
@@ -64,7 +68,7 @@ fn Game.perform(edit self, command: Command) -> Text {
     :done => {
       _ = @room_for([])
       bargaining.finish_dealing(edit @season, @player)
-      "The songs are sung, and the lines are open to the juries.\n\n" + @call_juries()
+      "The songs are sung, and the lines are open to the juries.\n\n" + @call_next_jury()
     }
     :give(country, mark) => {
       var ballot = @draft_for([country])
@@ -76,15 +80,18 @@ fn Game.perform(edit self, command: Command) -> Text {
       ballot.put_first(leaders)
       @show_draft(ballot)
     }
-    :announce => {
-      ballot = @draft_for([])
-      @announce(ballot) + @call_juries()
-    }
-    :next => {
-      if @phase is not :interval { fail Mistake.wrong_moment }
+    :announce => @announce(@draft_for([]))
+    :next if @phase is :listening => @call_next_jury()
+    :next if @phase is :interval => {
       @season.begin_next_year()
       @open_year()
     }
+    :skip if @phase is :listening => {
+      var pages = List<Text>()
+      while @phase is :listening { pages.push(@call_next_jury()) }
+      pages.join("\n")
+    }
+    :next | :skip => fail Mistake.wrong_moment
     :look => @view()
     :season => @season_so_far()
     :help => briefings.help
@@ -124,25 +131,24 @@ fn Game.open_year(edit self) -> Text {
   @view()
 }
 
-// Has the juries speak, until it's the player's turn or the contest is over.
-fn Game.call_juries(edit self) -> Text {
-  var text = ""
-  while @season.contest.next_jury() is some(jury) {
-    if jury == @player {
-      @phase = :voting(juries.suggested_ballot(@season, jury))
-      return text + "\"{jury.capital}, may we have your points, please?\"\n\n" + @view()
-    }
+// Hears a rival's jury, calls the player's, or gives the results if all have spoken.
+fn Game.call_next_jury(edit self) -> Text {
+  jury = @season.contest.next_jury() else return @close_year()
+  if jury != @player { return @announce(juries.rival_ballot(@season, jury)) }
 
-    text += @announce(juries.rival_ballot(@season, jury))
-  }
-
-  @phase = if @season.years_left() > 0 { :interval } else { :over }
-  text + @view() + if @phase is :over { "\n" + @finale() } else { "" }
+  @phase = :voting(juries.suggested_ballot(@season, jury))
+  "\"{jury.capital}, may we have your points, please?\"\n\n" + @view()
 }
 
 fn Game.announce(edit self, ballot: Ballot) -> Text {
   @season.announce(ballot)
-  broadcast.announcement(@season, @player) + "\n"
+  @phase = :listening
+  broadcast.announcement(@season, @player)
+}
+
+fn Game.close_year(edit self) -> Text {
+  @phase = if @season.years_left() > 0 { :interval } else { :over }
+  if @phase is :over { @view() + "\n" + @finale() } else { @view() }
 }
 
 fn Game.view(self) -> Text {
@@ -153,6 +159,7 @@ fn Game.view(self) -> Text {
       briefings.delegations(@season, @player),
       briefings.open_business(contest, room, @player),
     ].join("\n")
+    :listening => broadcast.scoreboard(contest, @player)
     :voting(ballot) if contest.ballots.is_empty() => briefings.draft(contest, ballot)
     :voting(ballot) =>
       broadcast.scoreboard(contest, @player) + "\n" + briefings.draft(contest, ballot)

@@ -3,7 +3,7 @@ import server/scenarios { becomes_true, run_command, start_command }
 
 fn with_tool(scene: fn()) { scenarios.run(main, autostart: false, scene) }
 
-const two_years = "done\nannounce\n\ndone\nannounce\n"
+const two_years: Text = "done\nskip\nannounce\nskip\nnext\n".repeat(2)
 
 test "a season plays to its end, and its seed replays it" with scenarios {
   with_tool(() => {
