@@ -37,19 +37,21 @@ fn position_for(season: Season, deal: Deal) -> Position {
   }
 }
 
-// Points cost less for a song that the seller likes, and more if the seller has a strong song of
-// its own or the buyer leads the season.
+// Points cost less for a song that the seller likes, and for a partner's partner, which is how
+// pairs grow into blocs. They cost more if the seller has a strong song of its own, or if the buyer
+// leads the season.
 fn price_per_point(season: Season, seller: Country, buyer: Country) -> Int {
+  contest = season.contest
+  is_introduced =
+    contest.deals_of(seller).any(deal => contest.deal_between(deal.partner, buyer) is not none)
   leads = season.year > 1 and season.place_of(buyer) == 1
-  44
-    - season.lineup.liking(seller, buyer) / 4
-    + 3 * season.lineup.song_of(seller).buzz
-    + 10 * Int(leads)
+  songs = 3 * season.lineup.song_of(seller).buzz - season.lineup.liking(seller, buyer) / 4
+  44 + songs - 15 * Int(is_introduced) + 10 * Int(leads)
 }
 
 // Returns what the giver expects to gain from a deal, which is negative for a bad one.
 fn gain(deal: Deal, position: Position, trust: Level) -> Int {
-  timing = if not position.pays_first { 15 } else if position.is_last_year { -15 } else { 0 }
+  timing = if not position.pays_first { 15 } else if position.is_last_year { -8 } else { 0 }
   belief = trust + timing - 5 * position.partner_deal_count
   (deal.gets - points_without_deal) * belief
     - (deal.gives - points_without_deal) * position.price_per_point

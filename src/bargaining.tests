@@ -50,3 +50,11 @@ test "rivals deal without the player, and only sly ones oversell" (seed: Int, pl
       <= Int(season.temperament_of(rival) == :sly)
   }
 }
+
+test "a partner's partner gets a better price" (seed: Int) {
+  var season = Season.new(seed, 3)
+  season.agree(Deal { ..even, partner: :calmora })
+  to_a_stranger = price_per_point(season, :brisland, :ardovia)
+  season.agree(Deal { ..even, giver: :calmora })
+  expect price_per_point(season, :brisland, :ardovia) < to_a_stranger
+}

@@ -43,7 +43,7 @@ fn forecast(season: Season, country: Country) -> Int {
 }
 
 fn fondness(season: Season, jury: Country, singer: Country) -> Int {
-  season.lineup.liking(jury, singer) + (season.trust.level(jury, singer) - neutral) / 3
+  season.lineup.liking(jury, singer) + (season.trust.level(jury, singer) - neutral) / 5
 }
 
 // Says how much a jury fears giving points to a competitor. The later it speaks, the more it

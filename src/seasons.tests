@@ -20,8 +20,8 @@ test "a betrayal goes on the record, and is remembered next year" (seed: Int) {
 
   season.begin_next_year()
   expect season.contest.deals.is_empty() and season.contest.ballots.is_empty()
-  expect season.trust.level(:ardovia, :brisland) == 15
-  expect season.trust.level(:halveth, :brisland) == 40
+  expect season.trust.level(:ardovia, :brisland) == 20
+  expect season.trust.level(:halveth, :brisland) == 45
   expect season.trust.level(:brisland, :ardovia) == 62
 }
 

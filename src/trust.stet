@@ -8,10 +8,10 @@ pub type Level = Int where 0 <= it <= 100
 pub const neutral: Level = 50
 
 const kept_gain = 12
-const quiet_year_gain = 6  // This only mends a bad name, as far as neutral.
+const quiet_year_gain = 10  // This only mends a bad name, as far as neutral.
 const payback_loss = 10
-const scandal_loss = 10  // Everyone takes this off for each betrayal.
-const victim_loss = 25   // The victim takes this off as well.
+const scandal_loss = 5  // Everyone takes this off for each betrayal.
+const victim_loss = 25  // The victim takes this off as well.
 
 // What became of one jury's promise to each country, or none where it made no promise.
 pub type Conduct = [Outcome?; country_count]

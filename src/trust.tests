@@ -6,24 +6,24 @@ fn after(level: Level, to_brisland: Outcome?, to_calmora: Outcome?) -> List<Int>
 
 expect after(50, :kept, none) == [62, 50, 50]
 expect after(95, :kept, :kept) == [100, 100, 95]
-expect after(50, :betrayal, none) == [15, 40, 40]
-expect after(50, :betrayal, :betrayal) == [5, 5, 30]
+expect after(50, :betrayal, none) == [20, 45, 45]
+expect after(50, :betrayal, :betrayal) == [15, 15, 40]
 expect after(5, :betrayal, none) == [0, 0, 0]
 
 test "a promise that's kept beside a betrayal earns nothing" {
-  expect after(50, :betrayal, :kept) == [15, 40, 40]
+  expect after(50, :betrayal, :kept) == [20, 45, 45]
 }
 
 test "only the partner minds payback" { expect after(50, :payback, :kept) == [40, 62, 50] }
 
 test "a year without betrayal mends a bad name, as far as neutral" {
-  expect after(20, none, none) == [26, 26, 26]
+  expect after(20, none, none) == [30, 30, 30]
   expect after(48, none, none) == [50, 50, 50]
 }
 
 test "a jury's conduct changes the trust in it, and not its trust in others" {
   var trust = Trust.new()
   trust.hear(:ardovia, [none, :betrayal, none, none, none, none, none, none])
-  expect trust.level(:brisland, :ardovia) == 15
+  expect trust.level(:brisland, :ardovia) == 20
   expect trust.level(:ardovia, :brisland) == neutral
 }

@@ -1,0 +1,65 @@
+// Simple players, which type whole seasons into the game.
+import ./ballots { Ballot }
+import ./contests { Contest }
+import ./countries { Country }
+import ./deals { Deal, oversold_count, top_marks }
+import ./game { Game }
+import ./green_room { GreenRoom }
+
+// A greedy player oversells every year. An opportunist does so only in the last two years, and only
+// if it speaks late.
+pub type Strategy = aloof | honest | greedy | opportunist
+
+pub fn country_for(seed: Int) -> Country { Country.all[seed.floor_mod(8)] }
+
+// Returns the finished game, and all that it printed.
+pub fn play(seed: Int, years: Int, strategy: Strategy) -> (Game, Text) {
+  (started, opening) = game.start(seed, years, country_for(seed))
+  var current = started, transcript = opening
+  while current.phase is not :over { transcript += current.respond(next_line(current, strategy)) }
+  (current, transcript)
+}
+
+fn next_line(current: Game, strategy: Strategy) -> Text {
+  match current.phase {
+    :dealing(_) if strategy == :aloof => "done"
+    :dealing(room) => {
+      has_chance =
+        current.season.years_left() < 2 and current.season.contest.turn_of(current.player) >= 4
+      haggle(current, room, strategy == :greedy or (strategy == :opportunist and has_chance))
+    }
+    :voting(ballot) => vote(current.season.contest, ballot)
+    :listening | :interval | :over => "next"
+  }
+}
+
+// Pays the partners who can still hit back before it pays the rest.
+fn vote(contest: Contest, ballot: Ballot) -> Text {
+  promises = contest.deals_of(ballot.jury)
+  if oversold_count(promises) == 0 { return "announce" }
+  leaders = promises
+    .sorted_by(deal => (contest.speaks_before(deal.partner, deal.giver), -deal.gives))
+    .map(deal => deal.partner)
+  if ballot.ranking().starts_with(leaders) { return "announce" }
+  "rank {leaders.map(country => country.name).join(" ")}"
+}
+
+// Takes the best offer that it can afford, or else asks the most trusting rival for an even swap.
+fn haggle(current: Game, room: GreenRoom, oversells: Bool) -> Text {
+  (season, giver) = (current.season, current.player)
+  agreed = season.contest.deals_of(giver)
+  offers = room.offers.filter(offer => oversells or oversold_count(agreed + [offer]) == 0)
+  if offers.max_by(offer => offer.gets) is some(best) { return "accept {best.partner.name}" }
+  if room.meetings_left == 0 { return "done" }
+
+  rivals = giver.others()
+    .filter(rival => not (agreed + room.offers).any(deal => deal.partner == rival))
+    .sorted_by(rival => -season.trust.level(rival, giver))
+  partner = rivals.first() else return "done"
+  marks = top_marks.filter(gives => {
+    oversells or oversold_count(agreed + [Deal { giver, partner, gives, gets: gives }]) == 0
+  })
+
+  mark = marks.max() else return "done"
+  "offer {partner.name} {mark} {mark}"
+}
