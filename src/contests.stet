@@ -41,6 +41,11 @@ pub fn Contest.deals_of(self, country: Country) -> List<Deal> {
 }
 
 pub fn Contest.deal_between(self, giver: Country, partner: Country) -> Deal? {
+  claim (result is none) == every deal in @deals {
+    not (deal.giver == giver and deal.partner == partner)
+      and not (deal.giver == partner and deal.partner == giver)
+  }
+
   claim if result is some(deal) {
     deal.giver == giver
       and deal.partner == partner

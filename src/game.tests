@@ -1,3 +1,4 @@
+import ./audit
 import ./players { Strategy }
 
 test "juries are called one at a time, and the show waits for the player's" (
@@ -51,4 +52,52 @@ test "a rival's record gives its temperament away" {
 
   [loyal, shrewd, sly] = betrayals
   expect 2 * loyal < shrewd and 2 * shrewd < sly
+}
+
+test "what's printed follows the rules, whatever the strategy" {
+  (game, transcript) = players.play(each(0..8), 5, each(Strategy.all))
+  audit.check(transcript, game.player.title, 5)
+}
+
+// What a player might type in one year. Any of it may be refused.
+data Antics {
+  offers: List<(Country, deals.TopMark, deals.TopMark)>,
+  accepts: List<Country>,
+  gives: List<(Country, ballots.Mark)>,
+  ranking: List<Country>,
+  noise: Text,
+}
+
+test "what's printed follows the rules, whatever is typed" (
+  seed: Int,
+  player: Country,
+  years: [Antics; 2],
+) {
+  (started, opening) = start(seed, 2, player)
+  var game = started, transcript = opening
+  for antics in years {
+    dealing = antics.offers.map(((rival, gives, gets)) => "offer {rival.name} {gives} {gets}")
+      + antics.accepts.map(rival => "accept {rival.name}")
+    voting = antics.gives.map(((rival, mark)) => "give {rival.name} {mark}")
+      + ["rank {antics.ranking.map(rival => rival.name).join(" ")}"]
+    anything = dealing + voting + ["x{antics.noise}", "look", "season", "help"]
+    for line in anything + ["done", "look", "skip"] + anything {
+      transcript += "\n" + game.respond(line)
+    }
+
+    :voting(draft) = copy game.phase else panic("the player's jury wasn't called")
+    for line in ["announce", "skip"] { transcript += "\n" + game.respond(line) }
+    expect game.season.contest.ballots.has(draft)
+
+    // Each of the player's deals was either proposed on those terms, or accepted by name.
+    for deal in game.season.contest.deals_of(player) {
+      expect antics.offers.has((deal.partner, deal.gives, deal.gets))
+        or antics.accepts.has(deal.partner)
+    }
+
+    transcript += "\n" + game.respond("next")
+  }
+
+  expect game.phase is :over
+  audit.check(transcript, player.title, 2)
 }

@@ -16,7 +16,10 @@ pub fn country_for(seed: Int) -> Country { Country.all[seed.floor_mod(8)] }
 pub fn play(seed: Int, years: Int, strategy: Strategy) -> (Game, Text) {
   (started, opening) = game.start(seed, years, country_for(seed))
   var current = started, transcript = opening
-  while current.phase is not :over { transcript += current.respond(next_line(current, strategy)) }
+  while current.phase is not :over {
+    transcript += "\n" + current.respond(next_line(current, strategy))
+  }
+
   (current, transcript)
 }
 
