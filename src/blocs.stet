@@ -22,22 +22,30 @@ fn are_allies(contests: [Contest], one: Country, other: Country) -> Bool {
   min(given(contests, one, other), given(contests, other, one)) >= ally_average * contests.size
 }
 
-// Returns each group in which all are allies and that nobody else could join, the strongest first.
-// A country can be in more than one.
+// Returns groups in which all are allies, the strongest first. A country belongs to at most one,
+// which is the strongest that's open to it.
 pub fn find(contests: [Contest]) -> List<Bloc> {
   var blocs = List<Bloc>()
   if contests.size < least_contests { return blocs }
 
-  for subset in 0..1 << country_count {
-    members = Country.all.filter(country => (subset >> Int(country)) & 1 == 1)
-    allied_with_all = Country.all.filter(country => {
-      members.all(member => member == country or are_allies(contests, member, country))
-    })
-
-    if members.size < 2 or allied_with_all != members { continue }
-    points = members.sum(jury => members.sum(receiver => given(contests, jury, receiver)))
-    blocs.push(Bloc { members, points })
+  for group in allied_groups(contests).sorted_by(group => -group.points) {
+    is_taken = blocs.any(bloc => bloc.members.any(member => group.members.has(member)))
+    if not is_taken { blocs.push(group) }
   }
 
-  blocs.sorted_by(bloc => -bloc.points)
+  blocs
+}
+
+fn allied_groups(contests: [Contest]) -> List<Bloc> {
+  var groups = List<Bloc>()
+  for subset in 0..1 << country_count {
+    members = Country.all.filter(country => (subset >> Int(country)) & 1 == 1)
+    all_allied =
+      members.all(one => members.all(other => one == other or are_allies(contests, one, other)))
+    if members.size < 2 or not all_allied { continue }
+    points = members.sum(jury => members.sum(receiver => given(contests, jury, receiver)))
+    groups.push(Bloc { members, points })
+  }
+
+  groups
 }

@@ -34,8 +34,7 @@ test "a trio is one bloc, and not three pairs" {
   expect find([trio, trio]) == [Bloc { members: [:ardovia, :brisland, :calmora], points: 132 }]
 }
 
-test "a friend of a friend isn't in the same bloc" {
-  chain = contest_with([[:brisland], [:ardovia, :calmora], [:brisland]])
-  expect find([chain, chain]).map(bloc => bloc.members)
-    == [[:ardovia, :brisland], [:brisland, :calmora]]
+test "a country with two allies who aren't allied joins the closer one" {
+  chain = contest_with([[:brisland], [:calmora, :ardovia], [:brisland]])
+  expect find([chain, chain]) == [Bloc { members: [:brisland, :calmora], points: 48 }]
 }
