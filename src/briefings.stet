@@ -22,8 +22,8 @@ pub const help: Str = """
     accept COUNTRY           take an offer that's on the table, which is free
     done                     start the show
   When your jury is called
-    give COUNTRY POINTS      swap marks so that a country gets these: 'give c 12'
-    rank COUNTRY...          move countries to the top of the draft: 'rank c e b'
+    give COUNTRY POINTS      swap a mark over to a country: 'give c 12'
+    rank COUNTRY...          move countries to the top: 'rank c e b'
     announce                 read out the draft as it stands
   While you watch
     next, or an empty line   go on to the next jury, or the next year

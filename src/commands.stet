@@ -21,7 +21,7 @@ pub type Command =
 pub table Mistake | message: Str {
   unknown_command | "That's not a command. Type 'help' for the list."
   unknown_country | "There's no such country. An initial from A to H will do."
-  bad_offer       | "Write it as 'offer Calmora 12 10': you give 12 and get 10. Deals are for 8, 10 or 12."
+  bad_offer       | "Write 'offer Calmora 12 10' to give 12 and get 10. Each must be 8, 10 or 12."
   bad_accept      | "Name one country, as in 'accept Calmora'."
   no_offer        | "They have no offer on the table."
   already_dealt   | "You already have a deal with them this year."

@@ -26,6 +26,12 @@ pub fn GreenRoom.propose(edit self, edit season: Season, deal: Deal) -> Answer {
     fail Mistake.already_dealt
   }
 
+  // Terms that are on the table are simply accepted.
+  if @offers.has(deal) {
+    @accept(edit season, deal.partner)
+    return :agreed
+  }
+
   if @meetings_left == 0 { fail Mistake.no_meetings }
 
   @meetings_left -= 1

@@ -2,7 +2,7 @@ fn generous(partner: Country) -> Deal { Deal { giver: :ardovia, partner, gives: 
 
 test "meetings run out, and the player may oversell" (seed: Int) {
   var season = Season.new(seed, 5)
-  var room = GreenRoom.open(edit season, :ardovia)
+  var room = GreenRoom { offers: [], meetings_left: meetings_per_year }
   for partner in Country.all[1..5] {
     expect room.propose(edit season, generous(partner)) == :agreed
   }
@@ -23,4 +23,11 @@ test "a counteroffer binds nobody until it's accepted, which happens once" {
   expect season.contest.deals_of(:ardovia) == [counter]
   expect room.meetings_left == 3
   expect room.accept(edit season, :brisland) fails Mistake.no_offer
+}
+
+test "repeating a rival's own offer accepts it, for free" (seed: Int) {
+  var season = Season.new(seed, 5)
+  var room = GreenRoom.open(edit season, :ardovia)
+  for offer in copy room.offers { expect room.propose(edit season, offer) == :agreed }
+  expect room.offers.is_empty() and room.meetings_left == meetings_per_year
 }

@@ -16,7 +16,7 @@ const title_starts: [Text; 16] = [
 ]
 
 const title_ends: [Text; 16] = [
-  "the Moon", "My Tractor", "the Ferry", "Tomorrow", "the Glacier", "Your Mother", "the Disco",
+  "the Moon", "My Tractor", "the Ferry", "Tomorrow", "the Glacier", "the Lighthouse", "the Disco",
   "My Heart", "the Wolves", "Tuesday", "the Volcano", "Love", "the Border", "My Accordion",
   "the Storm", "the Herring",
 ]
