@@ -1,8 +1,29 @@
 #!/bin/sh
 # Plays the built program, $PROGRAM. It runs in an empty folder.
-set -eu
+set -e
 
 printf 'done\nskip\nrank h g\nannounce\nskip\n' | "$PROGRAM" --seed 1 --years 1 > out
 grep -A3 'jury: Ardovia (you)' out | grep -q 'Galuria 10\.\.\.'
 grep -A3 'jury: Ardovia (you)' out | grep -q '12 points, go to Halveth'
 grep -q 'The season goes to' out
+
+# A long season, with dealing in every year, runs to its end and fits an 80-column terminal.
+year=0
+while [ "$year" -lt 500 ]; do
+  printf 'help\naccept b\noffer c 12 12\noffer d 10 10\noffer e 9 9\ndone\nskip\nannounce\nskip\n\n'
+  year=$((year + 1))
+done | "$PROGRAM" --seed 2 --years 500 > out
+test "$(grep -c 'And our top marks' out)" = 4000
+grep -q 'The season goes to' out
+test -z "$(awk 'length > 80' out)"
+
+# The prompt arrives while the input is still open, even through a pipe.
+mkfifo keys screen
+timeout 60 "$PROGRAM" < keys > screen &
+exec 3> keys 4< screen
+while read -r line <&4; do
+  case $line in '> offer'*) break ;; esac
+done
+echo quit >&3
+cat <&4 | grep -q 'stage door'
+wait $!
