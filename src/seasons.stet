@@ -1,5 +1,4 @@
 // A run of contests, and all that carries over from one year to the next.
-import arrays
 import random { Rng }
 import ./ballots { Ballot }
 import ./blocs
@@ -73,9 +72,12 @@ pub fn Season.announce(edit self, ballot: Ballot) {
 }
 
 fn conduct_of(contest: Contest, jury: Country) -> Conduct {
-  arrays.map(Country.all, partner => {
-    contest.deal_between(jury, partner).map(deal => contest.outcome(deal))
-  })
+  var conduct: Conduct = [none; country_count]
+  for partner in Country.all {
+    conduct[Int(partner)] = contest.deal_between(jury, partner).map(deal => contest.outcome(deal))
+  }
+
+  conduct
 }
 
 fn add_results(edit records: [Record; country_count], contest: Contest) {

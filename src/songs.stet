@@ -1,5 +1,4 @@
 // A year's songs. Everyone knows a song's buzz, but each jury's own taste is private.
-import arrays
 import random { Rng }
 import ./countries { Country, country_count }
 
@@ -7,7 +6,7 @@ pub type Buzz = Int where 1 <= it <= 5
 
 pub data Song { title: Text, style: Text, buzz: Buzz }
 
-pub type Lineup { songs: [Song; country_count], quirks: [[Int; country_count]; country_count] }
+pub type Lineup { songs: List<Song>, quirks: [[Int; country_count]; country_count] }
 
 const title_starts: [Text; 16] = [
   "Dancing on", "Goodbye to", "Fire in", "Married to", "Don't Touch", "Boom Boom,", "Tears for",
@@ -51,13 +50,16 @@ pub fn Lineup.draw(edit rng: Rng) -> Lineup {
   ends = rng.sample(title_ends, country_count)
   acts = rng.sample(styles, country_count)
   buzzes = rng.sample(buzz_deck, country_count)
-  Lineup {
-    songs: arrays.map(Country.all, country => {
-      at = Int(country)
-      Song { title: "{starts[at]} {ends[at]}", style: acts[at], buzz: buzzes[at] }
-    }),
-    quirks: arrays.map(Country.all, _ => arrays.map(Country.all, _ => rng.between(0, max_quirk))),
+  songs = List.filled_by(country_count, at => {
+    Song { title: "{starts[at]} {ends[at]}", style: acts[at], buzz: buzzes[at] }
+  })
+
+  var quirks = [[0; country_count]; country_count]
+  for edit row in quirks {
+    for edit quirk in row { quirk = rng.between(0, max_quirk) }
   }
+
+  Lineup { songs, quirks }
 }
 
 pub fn Lineup.song_of(self, country: Country) -> read Song { @songs[Int(country)] }

@@ -1,5 +1,4 @@
 // How far each country trusts each other one. Trust in a country changes only as its jury speaks.
-import arrays
 import ./countries { Country, country_count }
 import ./deals { Outcome }
 
@@ -72,6 +71,5 @@ pub fn Trust.hear(edit self, jury: Country, conduct: Conduct) {
     subject == jury or @level(holder, subject) == (old self).level(holder, subject)
   }
 
-  @by_subject[Int(jury)] =
-    arrays.map(Country.all, holder => { revised(@level(holder, jury), holder, conduct) })
+  for at, edit level in @by_subject[Int(jury)] { level = revised(level, Country.all[at], conduct) }
 }
