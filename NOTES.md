@@ -13,3 +13,23 @@
 3. All else equal, a rival never trusts me more after a betrayal.
 4. Juries speak once each, in the drawn order, and the scoreboard adds up just what they announced.
 5. Nobody makes a promise or announces points in my name, and a line that I mistype costs me nothing.
+
+## Other rules
+- The speaking order is drawn by lot each year, before any dealing.
+- Countries that are level share the higher place and its crowns, in a contest and in the season.
+- Trust runs from 0 to 100, starts at 50, and changes only when the trusted country's jury speaks.
+- A betrayal costs 30 with its victim and 5 with everyone else, and cancels that ballot's gains.
+  Payback costs 10 with its target.
+- A ballot with no betrayal gains 12 with each partner who was paid, and mends up to 10 with those
+  who had no deal, as far as 50.
+- A rival whose trust in you is under 25 deals only if you speak before it.
+- Rivals each seek one partner before your meetings, and one more after them. You see who has met,
+  but learn the terms only as the juries speak.
+- An offer stands until the show starts, or until you propose other terms to that rival. Proposing
+  its own terms accepts it. A proposal that's turned down still uses a meeting.
+- Only a sly rival promises more than it owns, by one promise at most, and only when the new
+  partner speaks before it.
+- Your first draft keeps as many of your promises as it can, dropping those to cheats first.
+- Two countries are allies if each gave the other 8 or more on average over the last three contests
+  (two in the second year). A bloc's members are all allies, and a country is shown in its strongest.
+- The end of the input quits the game, with exit code 0. Nothing is saved.
