@@ -34,6 +34,10 @@ pub fn Ballot.receiver_of(self, mark: Mark) -> Country {
 pub fn Ballot.award(edit self, country: Country, mark: Mark) {
   require country != @jury
   claim @jury == old @jury and @points_for(country) == mark
+  claim every other: Country {
+    had = (old self).points_for(other)
+    other == country or had == mark or @points_for(other) == had
+  }
 
   holder = @receiver_of(mark)
   @points.swap(Int(country), Int(holder))

@@ -15,11 +15,20 @@ pub type Contest {
   // Juries speak once each, in the drawn order.
   claim @ballots.size <= country_count
   claim every turn, ballot in @ballots { ballot.jury == @order[turn] }
+  // Two countries have at most one deal.
+  claim every at, deal in @deals {
+    every earlier in @deals[..at] { not earlier.joins(deal.giver, deal.partner) }
+  }
   // What's announced is never taken back, and no deal is made or dropped after the first jury.
   claim every method { @order == old @order and @ballots.starts_with(old @ballots) }
   claim every method { (old @ballots).is_empty() or @deals == old @deals }
 
-pub fn Contest.new(order: Order) -> Contest { Contest { order } }
+pub fn Contest.new(order: Order) -> Contest {
+  claim result.order == order and result.deals.is_empty() and result.ballots.is_empty()
+  claim every country: Country { result.total(country) == 0 }
+
+  Contest { order }
+}
 
 // Returns a jury's place in the speaking order, from 0.
 pub fn Contest.turn_of(self, jury: Country) -> Int {
@@ -30,6 +39,10 @@ pub fn Contest.turn_of(self, jury: Country) -> Int {
 }
 
 pub fn Contest.speaks_before(self, jury: Country, other: Country) -> Bool {
+  claim every turn in 0..country_count {
+    @order[turn] != other or result == @order[..turn].has(jury)
+  }
+
   @turn_of(jury) < @turn_of(other)
 }
 
@@ -41,11 +54,7 @@ pub fn Contest.deals_of(self, country: Country) -> List<Deal> {
 }
 
 pub fn Contest.deal_between(self, giver: Country, partner: Country) -> Deal? {
-  claim (result is none) == every deal in @deals {
-    not (deal.giver == giver and deal.partner == partner)
-      and not (deal.giver == partner and deal.partner == giver)
-  }
-
+  claim (result is none) == every deal in @deals { not deal.joins(giver, partner) }
   claim if result is some(deal) {
     deal.giver == giver
       and deal.partner == partner
@@ -62,12 +71,21 @@ pub fn Contest.deal_between(self, giver: Country, partner: Country) -> Deal? {
 
 pub fn Contest.agree(edit self, deal: Deal) {
   require @ballots.is_empty(), @deal_between(deal.giver, deal.partner) is none
+  claim @deals == old @deals + [deal] and @ballots.is_empty()
+
+  // Both sides are held to these terms, and nobody else's deals change.
+  claim @deal_between(deal.giver, deal.partner) == deal
+  claim @deal_between(deal.partner, deal.giver) == deal.flipped()
+  claim every one: Country, other: Country {
+    deal.joins(one, other) or @deal_between(one, other) == (old self).deal_between(one, other)
+  }
 
   @deals.push(deal)
 }
 
 pub fn Contest.announce(edit self, take ballot: Ballot) {
   require @next_jury() == ballot.jury
+  claim @ballots == old @ballots + [old ballot] and @deals == old @deals
 
   // The receiver's total goes up by just what was announced.
   claim every country: Country {
@@ -90,6 +108,7 @@ pub fn Contest.points_given(self, jury: Country, receiver: Country) -> Points? {
 pub fn Contest.outcome(self, deal: Deal) -> Outcome {
   // It's marked broken exactly when the giver's jury has announced less than it promised.
   claim result.is_broken == @falls_short(deal)
+  claim (result is :betrayal | :payback) == @falls_short(deal)
   claim (result == :pending) == every ballot in @ballots { ballot.jury != deal.giver }
 
   // It's only excused as payback if the partner spoke first, and fell short.

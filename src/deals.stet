@@ -12,7 +12,14 @@ pub data Deal { giver: Country, partner: Country, gives: TopMark, gets: TopMark 
 
 // Returns the same deal as the partner sees it.
 pub fn Deal.flipped(self) -> Deal {
+  claim result.giver == @partner and result.gives == @gets
+  claim result.partner == @giver and result.gets == @gives
+
   Deal { giver: @partner, partner: @giver, gives: @gets, gets: @gives }
+}
+
+pub spec fn Deal.joins(self, one: Country, other: Country) -> Bool {
+  (@giver == one and @partner == other) or (@giver == other and @partner == one)
 }
 
 // What became of a promise. Payback is a promise broken after the partner had broken theirs.
