@@ -1,13 +1,15 @@
 // A run of contests, and all that carries over from one year to the next.
+part proofs/seasons
+
 import random { Rng }
 import ./ballots { Ballot }
 import ./blocs
 import ./contests { Contest, Order }
 import ./countries { Country, country_count }
-import ./deals { Deal }
+import ./deals { Deal, Outcome }
 import ./songs { Lineup }
 import ./temperaments { Temperament, temperament_deck }
-import ./trust { Conduct, Trust }
+import ./trust { Conduct, Trust, revised }
 
 pub type Years = Int where it >= 1
 
@@ -28,8 +30,12 @@ pub type Season {
   temperaments: [Temperament; country_count],
   rng: Rng,
 }
+  // Only a jury that speaks changes anyone's trust.
+  claim every method except [announce] { @trust == old @trust }
 
 pub fn Season.new(seed: Int, years: Years) -> Season {
+  claim every holder: Country, subject: Country { result.trust.level(holder, subject) == 50 }
+
   var rng = random.new(seed)
   lineup = Lineup.draw(edit rng)
   contest = Contest.new(draw_order(edit rng))
@@ -55,11 +61,26 @@ pub fn Season.agree(edit self, deal: Deal) {
 }
 
 pub fn Season.announce(edit self, ballot: Ballot) {
-  // If the jury betrays anyone, nobody trusts it more than before it spoke.
+  claim @contest.ballots == old @contest.ballots + [ballot]
+  claim @contest.deals == old @contest.deals and @contest.order == old @contest.order
+
+  // Trust in this jury is revised by what became of its promises, and no other trust changes.
+  claim every holder: Country, subject: Country {
+    was = (old @trust).level(holder, subject)
+    @trust.level(holder, subject)
+      == if subject == ballot.jury {
+        revised(was, holder, conduct_of(@contest, subject))
+      } else {
+        was
+      }
+  }
+
+  // If the jury betrays anyone, everyone trusts it less than before, unless they had no trust left.
   claim every victim: Country, holder: Country {
     if @contest.deal_between(ballot.jury, victim) is some(deal)
         and @contest.outcome(deal) == :betrayal {
-      @trust.level(holder, ballot.jury) <= (old @trust).level(holder, ballot.jury)
+      level = @trust.level(holder, ballot.jury)
+      level < (old @trust).level(holder, ballot.jury) or level == 0
     }
   }
 
@@ -72,6 +93,10 @@ pub fn Season.announce(edit self, ballot: Ballot) {
 }
 
 fn conduct_of(contest: Contest, jury: Country) -> Conduct {
+  claim every partner: Country {
+    result[Int(partner)] == contest.deal_between(jury, partner).map(deal => contest.outcome(deal))
+  }
+
   var conduct: Conduct = [none; country_count]
   for partner in Country.all {
     conduct[Int(partner)] = contest.deal_between(jury, partner).map(deal => contest.outcome(deal))
@@ -94,7 +119,7 @@ fn add_results(edit records: [Record; country_count], contest: Contest) {
 
 pub fn Season.begin_next_year(edit self) {
   require @contest.next_jury() is none, @years_left() > 0
-  claim @trust == old @trust
+  claim @year == old @year + 1 and @contest.deals.is_empty() and @contest.ballots.is_empty()
 
   @year += 1
   @lineup = Lineup.draw(edit @rng)

@@ -48,3 +48,18 @@ test "a bloc forms in two years, and is forgotten once its points stop" {
 
   expect is_bloc == [false, true, true, true, false]
 }
+
+test "of two seasons that differ in one ballot, the cheat is trusted less and nobody else is" (
+  seed: Int,
+) {
+  var season = Season.new(seed, 2)
+  (jury, partner) = (season.contest.order[0], season.contest.order[1])
+  season.agree(Deal { giver: jury, partner, gives: 10, gets: 10 })
+  fair = after(season, giving(jury, partner, 10))
+  foul = after(season, giving(jury, partner, 8))
+  for holder in Country.all {
+    expect fair.trust.level(holder, jury) == if holder == partner { 62 } else { 50 }
+    expect foul.trust.level(holder, jury) == if holder == partner { 20 } else { 45 }
+    expect jury.others().all(other => foul.trust.level(holder, other) == 50)
+  }
+}

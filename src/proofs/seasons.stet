@@ -1,0 +1,55 @@
+// The spec's rule about trust, for two seasons that differ only in what one jury announces.
+part of seasons
+
+// All else equal, nobody trusts a jury more for breaking more. The worse ballot breaks every
+// promise that the better one does, and its marks are otherwise free.
+pub proof fn breaking_more_never_earns_trust(
+  season: Season,
+  better: Ballot,
+  worse: Ballot,
+  holder: Country,
+) {
+  require season.contest.next_jury() == better.jury, worse.jury == better.jury
+  require every partner: Country {
+    not breaks(season.contest, better, partner) or breaks(season.contest, worse, partner)
+  }
+
+  claim if after(season, better) returns fair and after(season, worse) returns foul {
+    foul.trust.level(holder, worse.jury) <= fair.trust.level(holder, better.jury)
+  }
+
+  if after(season, better) returns fair and after(season, worse) returns foul {
+    level = season.trust.level(holder, better.jury)
+    conduct = conduct_of(fair.contest, better.jury)
+    worse_conduct = conduct_of(foul.contest, worse.jury)
+    prove every at, outcome in worse_conduct {
+      outcome == verdict(season.contest, worse, Country.all[at])
+        and conduct[at] == verdict(season.contest, better, Country.all[at])
+    }
+
+    trust.betrayal_never_pays(holder, level, conduct, level, worse_conduct)
+  }
+}
+
+spec fn breaks(contest: Contest, ballot: Ballot, partner: Country) -> Bool {
+  contest.deal_between(ballot.jury, partner) is some(deal)
+    and ballot.points_for(partner) < deal.gives
+}
+
+// Says what the next jury's ballot would make of its promise to this partner.
+spec fn verdict(contest: Contest, ballot: Ballot, partner: Country) -> Outcome? {
+  deal = try contest.deal_between(ballot.jury, partner)
+  if not breaks(contest, ballot, partner) { return :kept }
+  if contest.falls_short(deal.flipped()) { :payback } else { :betrayal }
+}
+
+fn after(season: Season, ballot: Ballot) -> Season {
+  claim every partner: Country {
+    conduct_of(result.contest, ballot.jury)[Int(partner)]
+      == verdict(season.contest, ballot, partner)
+  }
+
+  var next = copy season
+  next.announce(ballot)
+  next
+}
