@@ -70,12 +70,42 @@ pub proof fn distrust_opens_no_doors(deal: Deal, position: Position, less: Level
   claim if objection(deal, position, less) is none { objection(deal, position, more) is none }
 }
 
+// The same for two whole seasons. The only trust that's weighed is the giver's in its partner, as
+// all other trust is free to differ.
+pub proof fn only_the_givers_trust_counts(wary: Season, trusting: Season, deal: Deal) {
+  require wary.is_alike_but_for_trust(trusting)
+  require wary.trust.level(deal.giver, deal.partner)
+    <= trusting.trust.level(deal.giver, deal.partner)
+
+  claim if refusal(wary, deal) returns none and refusal(trusting, deal) returns answer {
+    answer is none
+  }
+}
+
 // Returns why the deal's giver would turn it down, or none if it would agree.
 pub fn refusal(season: Season, deal: Deal) -> Refusal? {
+  // It refuses for want of trust just when it would pay first, and trusts the partner under 25.
+  claim (result == :distrusted)
+    == (season.contest.speaks_before(deal.giver, deal.partner)
+      and season.trust.level(deal.giver, deal.partner) < 25)
+
+  // It agrees to promise more than it owns only if it's sly and collects first, and by one at most.
+  claim if result is none {
+    excess = oversold_count(season.contest.deals_of(deal.giver) + [deal])
+    excess <= 0
+      or (excess == 1
+        and season.temperament_of(deal.giver) == :sly
+        and season.contest.speaks_before(deal.partner, deal.giver))
+  }
+
   objection(deal, position_for(season, deal), season.trust.level(deal.giver, deal.partner))
 }
 
 fn worth(season: Season, deal: Deal) -> Int {
+  // A deal is ranked by the same measure that it's refused by.
+  claim if refusal(season, deal) is none { result >= 0 }
+  claim if refusal(season, deal) == :too_little { result < 0 }
+
   gain(deal, position_for(season, deal), season.trust.level(deal.giver, deal.partner))
 }
 

@@ -1,3 +1,5 @@
+import ./fixtures { year_after_betrayal }
+
 const ordinary = Position {
   pays_first: true,
   is_last_year: false,
@@ -57,4 +59,126 @@ test "a partner's partner gets a better price" (seed: Int) {
   to_a_stranger = price_per_point(season, :brisland, :ardovia)
   season.agree(Deal { ..even, giver: :calmora })
   expect price_per_point(season, :brisland, :ardovia) < to_a_stranger
+}
+
+test "it's the victim who won't pay first, and not the cheat" {
+  season = year_after_betrayal(each(0..8), 3, cheat: :ardovia, victim: :brisland)
+  victim_pays_first = season.contest.speaks_before(:brisland, :ardovia)
+  expect refusal(season, generous) == if victim_pays_first { :distrusted } else { none }
+  expect refusal(season, Deal { ..generous, giver: :ardovia, partner: :brisland }) is none
+}
+
+test "a rival weighs who pays first, the year, and its partner's other deals" (seed: Int) {
+  years = each(1, 2)
+  var season = Season.new(seed, years)
+  [first, second, third, fourth, ..] = season.contest.order
+  season.agree(Deal { ..even, giver: second, partner: third })
+  season.agree(Deal { ..even, giver: second, partner: fourth })
+  deal = Deal { ..even, giver: first, partner: second }
+  expect position_for(season, deal)
+    is Position { pays_first: true, partner_deal_count: 2, is_sold_out: false, .. }
+  expect position_for(season, deal.flipped())
+    is Position { pays_first: false, partner_deal_count: 0, .. }
+  expect position_for(season, deal).is_last_year == (years == 1)
+  expect position_for(season, deal).price_per_point == price_per_point(season, first, second)
+}
+
+test "a sly rival does sell a mark twice, to a buyer who pays first" (seed: Int, deal: Deal) {
+  var season = Season.new(seed, 3)
+  first_buyer =
+    deal.giver.others().first_where(other => other != deal.partner) else panic("there are seven")
+  season.agree(Deal { ..deal, partner: first_buyer, gives: 12 })
+  may_oversell = season.temperament_of(deal.giver) == :sly
+    and season.contest.speaks_before(deal.partner, deal.giver)
+  expect (refusal(season, Deal { ..deal, gives: 12 }) == :sold_out) == not may_oversell
+}
+
+test "points cost more for the season's leader, and less for a song that's liked" (seed: Int) {
+  season = year_after_betrayal(seed, 3, cheat: :ardovia, victim: :brisland)
+  for buyer in Country.halveth.others() {
+    songs = 3 * season.lineup.song_of(:halveth).buzz - season.lineup.liking(:halveth, buyer) / 4
+    surcharge = if season.standings()[0] == buyer { 10 } else { 0 }
+    expect price_per_point(season, :halveth, buyer) == 44 + songs + surcharge
+  }
+}
+
+fn all_terms(giver: Country, partner: Country) -> List<Deal> {
+  top_marks.flat_map(gives => top_marks.map(gets => Deal { giver, partner, gives, gets }))
+}
+
+fn distance(one: Deal, other: Deal) -> Int {
+  (one.gives - other.gives).abs() + (one.gets - other.gets).abs()
+}
+
+test "a rival counters whenever it can, with the nearest terms" (seed: Int, refused: Deal) {
+  season =
+    year_after_betrayal(seed, 3, cheat: refused.partner, victim: each(refused.partner.others()))
+  acceptable =
+    all_terms(refused.giver, refused.partner).filter(deal => refusal(season, deal) is none)
+  expect counteroffer(season, refused).map(counter => distance(counter, refused))
+    == acceptable.map(deal => distance(deal, refused)).min()
+}
+
+// Lists the deals that a rival could make now with any of these countries, and that suit both.
+fn open_to(season: Season, rival: Country, partners: [Country]) -> List<Deal> {
+  partners
+    .filter(partner => partner != rival and season.contest.deal_between(rival, partner) is none)
+    .flat_map(partner => all_terms(rival, partner))
+    .filter(deal => refusal(season, deal) is none and refusal(season, deal.flipped()) is none)
+}
+
+test "before the meetings, each rival that's still free takes a partner if one suits" (
+  seed: Int,
+  player: Country,
+) {
+  var replay = year_after_betrayal(seed, 3, cheat: :ardovia, victim: :brisland)
+  var season = copy replay
+  offers = open_dealing(edit season, player).map(offer => offer.flipped())
+  made = season.contest.deals + offers
+  var taken = List<Country>()
+  for rival in season.contest.order.filter(country => country != player) {
+    free = Country.all.filter(country => country == player or not taken.has(country))
+    choices = if taken.has(rival) { List<Deal>() } else { open_to(replay, rival, free) }
+    sought = made.filter(deal => deal.giver == rival)
+    expect sought.size == min(choices.size, 1) and sought.all(deal => choices.has(deal))
+    for deal in sought {
+      taken.extend([rival, deal.partner])
+      if deal.partner != player { replay.agree(deal) }
+    }
+  }
+
+  expect replay.contest.deals == season.contest.deals
+}
+
+test "after the meetings, each rival takes one more partner if one suits" (
+  seed: Int,
+  player: Country,
+) {
+  var replay = year_after_betrayal(seed, 3, cheat: :ardovia, victim: :brisland)
+  _ = open_dealing(edit replay, player)
+  var season = copy replay
+  finish_dealing(edit season, player)
+  made = copy season.contest.deals[replay.contest.deals.size..]
+  for rival in season.contest.order.filter(country => country != player) {
+    choices = open_to(replay, rival, player.others())
+    sought = made.filter(deal => deal.giver == rival)
+    expect sought.size == min(choices.size, 1) and sought.all(deal => choices.has(deal))
+    for deal in sought { replay.agree(deal) }
+  }
+
+  expect replay.contest.deals == season.contest.deals
+}
+
+test "a rival settles on the fairest terms, with the partner who's worth most to it" (
+  seed: Int,
+  rival: Country,
+) {
+  season = Season.new(seed, 3)
+  chosen = best_approach(season, rival, Country.all)
+  for deal in open_to(season, rival, Country.all) {
+    fair = fair_deal(season, rival, deal.partner) else panic("these terms suit both")
+    expect min(worth(season, deal), worth(season, deal.flipped()))
+      <= min(worth(season, fair), worth(season, fair.flipped()))
+    expect chosen is some(best) and worth(season, fair) <= worth(season, best)
+  }
 }

@@ -2,6 +2,8 @@
 import ./ballots { Ballot, Mark }
 import ./contests { Contest }
 import ./countries { Country }
+import ./deals { Deal }
+import ./seasons { Season }
 
 // Returns a ballot that gives this mark to this country.
 pub fn giving(jury: Country, receiver: Country, mark: Mark) -> Ballot {
@@ -13,4 +15,24 @@ pub fn giving(jury: Country, receiver: Country, mark: Mark) -> Ballot {
 // Has each jury before this one announce a ballot that nobody has edited.
 pub fn skip_to(edit contest: Contest, jury: Country) {
   while contest.next_jury() is some(next) and next != jury { contest.announce(Ballot.new(next)) }
+}
+
+// Returns the start of a second year. In the first, the cheat took the victim's 12 and gave 1 back.
+pub fn year_after_betrayal(seed: Int, years: Int, cheat: Country, victim: Country) -> Season {
+  var season = Season.new(seed, years)
+  season.agree(Deal { giver: cheat, partner: victim, gives: 12, gets: 12 })
+  while season.contest.next_jury() is some(jury) {
+    season.announce(
+      if jury == cheat {
+        giving(jury, victim, 1)
+      } else if jury == victim {
+        giving(jury, cheat, 12)
+      } else {
+        Ballot.new(jury)
+      }
+    )
+  }
+
+  season.begin_next_year()
+  season
 }

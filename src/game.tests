@@ -22,6 +22,14 @@ test "juries are called one at a time, and the show waits for the player's" (
   expect game.phase is :over
 }
 
+test "the rivals deal again when the player is done" (seed: Int, player: Country) {
+  var game = start(seed, 1, player).0
+  var expected = copy game.season
+  bargaining.finish_dealing(edit expected, player)
+  _ = game.respond("done")
+  expect game.season.contest.deals == expected.contest.deals
+}
+
 fn crowns(strategy: Strategy, seeds: [Int], years: Int) -> Int {
   seeds.sum(seed => {
     game = players.play(seed, years, strategy).0

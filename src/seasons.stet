@@ -50,6 +50,10 @@ fn draw_order(edit rng: Rng) -> Order {
   order  // allow(slow-guard): the check covers eight countries, once a year
 }
 
+pub spec fn Season.is_alike_but_for_trust(self, other: Season) -> Bool {
+  identical(self, Season { ..other, trust: @trust })
+}
+
 pub fn Season.years_left(self) -> Int { @years - @year }
 
 pub fn Season.temperament_of(self, country: Country) -> Temperament { @temperaments[Int(country)] }
