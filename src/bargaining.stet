@@ -111,6 +111,8 @@ fn worth(season: Season, deal: Deal) -> Int {
 
 // Lists all the terms that a rival would agree to with this partner.
 fn acceptable_deals(season: Season, giver: Country, partner: Country) -> List<Deal> {
+  claim every deal in result { deal.giver == giver and deal.partner == partner }
+
   top_marks
     .flat_map(gives => top_marks.map(gets => Deal { giver, partner, gives, gets }))
     .filter(deal => refusal(season, deal) is none)
@@ -118,6 +120,10 @@ fn acceptable_deals(season: Season, giver: Country, partner: Country) -> List<De
 
 // Returns the terms nearest to a refused deal that its giver would agree to.
 pub fn counteroffer(season: Season, refused: Deal) -> Deal? {
+  claim if result is some(deal) {
+    deal.giver == refused.giver and deal.partner == refused.partner
+  }
+
   try acceptable_deals(season, refused.giver, refused.partner).min_by(deal => {
     ((deal.gives - refused.gives).abs() + (deal.gets - refused.gets).abs(), -deal.gives)
   })
@@ -125,6 +131,8 @@ pub fn counteroffer(season: Season, refused: Deal) -> Deal? {
 
 // Returns the terms that are best for whichever side gains less, if there are any that suit both.
 fn fair_deal(season: Season, rival: Country, partner: Country) -> Deal? {
+  claim if result is some(deal) { deal.giver == rival and deal.partner == partner }
+
   if season.contest.deal_between(rival, partner) is not none { return none }
   try acceptable_deals(season, rival, partner)
     .filter(deal => refusal(season, deal.flipped()) is none)
@@ -132,6 +140,8 @@ fn fair_deal(season: Season, rival: Country, partner: Country) -> Deal? {
 }
 
 fn best_approach(season: Season, rival: Country, partners: [Country]) -> Deal? {
+  claim if result is some(deal) { deal.giver == rival and partners.has(deal.partner) }
+
   try partners
     .filter(partner => partner != rival)
     .filter_map(partner => fair_deal(season, rival, partner))
@@ -141,8 +151,17 @@ fn best_approach(season: Season, rival: Country, partners: [Country]) -> Deal? {
 // Has each rival seek a first partner. Returns the offers of those that chose the player, with the
 // player as the giver. They make no other deal until `finish_dealing`, so the offers stay good.
 pub fn open_dealing(edit season: Season, player: Country) -> List<Deal> {
+  claim season.has_only_dealt_since(old season)
+  claim season.contest.adds_no_deal_for(player, old season.contest)
+  claim every offer in result { offer.giver == player }
+  claim every at, offer in result {
+    every earlier in result[..at] { earlier.partner != offer.partner }
+  }
+
   var offers = List<Deal>(), unattached = copy Country.all[..]
   for rival in copy season.contest.order {
+    invariant every offer in offers { not unattached.has(offer.partner) }
+
     if rival == player or not unattached.has(rival) { continue }
     deal = best_approach(season, rival, unattached) else continue
     unattached.retain(
@@ -156,6 +175,9 @@ pub fn open_dealing(edit season: Season, player: Country) -> List<Deal> {
 
 // Has each rival try for one more deal, with anyone but the player.
 pub fn finish_dealing(edit season: Season, player: Country) {
+  claim season.has_only_dealt_since(old season)
+  claim season.contest.adds_no_deal_for(player, old season.contest)
+
   for rival in copy season.contest.order {
     if rival == player { continue }
     if best_approach(season, rival, player.others()) is some(deal) { season.agree(deal) }

@@ -69,6 +69,13 @@ pub fn Contest.deal_between(self, giver: Country, partner: Country) -> Deal? {
   none
 }
 
+// Says that this country is in no deal that the earlier contest didn't have.
+pub spec fn Contest.adds_no_deal_for(self, country: Country, earlier: Contest) -> Bool {
+  every deal in @deals {
+    (deal.giver != country and deal.partner != country) or earlier.deals.has(deal)
+  }
+}
+
 pub fn Contest.agree(edit self, deal: Deal) {
   require @ballots.is_empty(), @deal_between(deal.giver, deal.partner) is none
   claim @deals == old @deals + [deal] and @ballots.is_empty()

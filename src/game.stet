@@ -19,6 +19,9 @@ pub type Game {
   pub readonly season: Season,
   pub readonly phase: Phase,
 }
+  // The offers on the table are to the player.
+  claim if @phase is :dealing(room) { room.is_for(@player) }
+  claim every method { @player == old @player }
 
 // Returns a new game, and its opening lines.
 pub fn start(seed: Int, years: Years, player: Country) -> (Game, Text) {
@@ -110,6 +113,8 @@ fn Game.room_for(self, partners: [Country]) -> GreenRoom {
 }
 
 fn Game.show_room(edit self, room: GreenRoom) -> Text {
+  proved require room.is_for(@player)
+
   @phase = :dealing(room)
   "\n" + briefings.open_business(@season.contest, room, @player)
 }

@@ -9,10 +9,22 @@ pub const meetings_per_year = 4
 
 // In each offer, the player is the giver.
 pub type GreenRoom { pub readonly offers: List<Deal>, pub readonly meetings_left: Size }
+  // A rival has one offer on the table at most, so its name says which terms are accepted.
+  claim every at, offer in @offers {
+    every earlier in @offers[..at] { earlier.partner != offer.partner }
+  }
 
 pub type Answer = agreed | countered(Refusal, Deal) | refused(Refusal)
 
+pub spec fn GreenRoom.is_for(self, player: Country) -> Bool {
+  every offer in @offers { offer.giver == player }
+}
+
 pub fn GreenRoom.open(edit season: Season, player: Country) -> GreenRoom {
+  claim season.has_only_dealt_since(old season)
+  claim season.contest.adds_no_deal_for(player, old season.contest)
+  claim result.is_for(player) and result.meetings_left == 4
+
   GreenRoom {
     offers: bargaining.open_dealing(edit season, player),
     meetings_left: meetings_per_year,
@@ -22,6 +34,23 @@ pub fn GreenRoom.open(edit season: Season, player: Country) -> GreenRoom {
 // Spends a meeting on putting the player's terms to a rival. A counteroffer goes on the table, in
 // place of any earlier offer of theirs.
 pub fn GreenRoom.propose(edit self, edit season: Season, deal: Deal) -> Answer {
+  proved require @is_for(deal.giver)
+  claim @is_for(deal.giver) and season.has_only_dealt_since(old season)
+  claim if fails { identical(self, old self) and identical(season, old season) }
+
+  // The player is bound just when the rival agrees, and then to the very terms that were proposed.
+  claim if succeeds {
+    season.contest.deals == old season.contest.deals + if result == :agreed { [deal] } else { [] }
+  }
+
+  // It uses a meeting, even if it's turned down, unless those terms were on the table.
+  claim if succeeds {
+    @meetings_left == old @meetings_left - Int(not (old @offers).has(deal))
+  }
+
+  // Every other rival's offer stands.
+  claim every offer in old @offers { offer.partner == deal.partner or @offers.has(offer) }
+
   if season.contest.deal_between(deal.giver, deal.partner) is not none {
     fail Mistake.already_dealt
   }
@@ -48,6 +77,20 @@ pub fn GreenRoom.propose(edit self, edit season: Season, deal: Deal) -> Answer {
 
 // Takes an offer from the table, which needs no meeting.
 pub fn GreenRoom.accept(edit self, edit season: Season, partner: Country) {
+  claim fails == every offer in old @offers { offer.partner != partner }
+  claim if fails { identical(self, old self) and identical(season, old season) }
+  claim season.has_only_dealt_since(old season) and @meetings_left == old @meetings_left
+
+  // That rival's offer becomes a deal, and the others stand.
+  claim if succeeds {
+    any offer in old @offers {
+      offer.partner == partner and season.contest.deals == old season.contest.deals + [offer]
+    }
+  }
+
+  claim every offer in @offers { (old @offers).has(offer) }
+  claim every offer in old @offers { offer.partner == partner or @offers.has(offer) }
+
   at = @offers.find_where(offer => offer.partner == partner) else fail Mistake.no_offer
   season.agree(@offers.remove(at))
 }

@@ -1,3 +1,5 @@
+import ./fixtures
+
 fn generous(partner: Country) -> Deal { Deal { giver: :ardovia, partner, gives: 12, gets: 8 } }
 
 test "meetings run out, and the player may oversell" (seed: Int) {
@@ -30,4 +32,32 @@ test "repeating a rival's own offer accepts it, for free" (seed: Int) {
   var room = GreenRoom.open(edit season, :ardovia)
   for offer in copy room.offers { expect room.propose(edit season, offer) == :agreed }
   expect room.offers.is_empty() and room.meetings_left == meetings_per_year
+}
+
+test "a proposal that's turned down uses a meeting, and withdraws only that rival's offer" {
+  var season = fixtures.year_after_betrayal(each(0..8), 3, cheat: :ardovia, victim: :brisland)
+  var room = GreenRoom { offers: [generous(:brisland), generous(:calmora)], meetings_left: 1 }
+  answer =
+    room.propose(edit season, Deal { giver: :ardovia, partner: :brisland, gives: 8, gets: 12 })
+  expect room.meetings_left == 0 and season.contest.deals.is_empty()
+  match answer {
+    :countered(_, counter) => expect room.offers == [generous(:calmora), counter]
+    :refused(_) => expect room.offers == [generous(:calmora)]
+    :agreed => panic("its victim gave a cheat the best terms")
+  }
+
+  // An offer can still be taken when the meetings have run out.
+  expect room.propose(edit season, generous(:calmora)) == :agreed
+}
+
+test "a rival judges a proposal from its own side" (seed: Int, deal: Deal) {
+  var season = fixtures.year_after_betrayal(seed, 3, cheat: deal.giver, victim: deal.partner)
+  var room = GreenRoom { offers: [], meetings_left: 1 }
+  reason = bargaining.refusal(season, deal.flipped())
+  counter = bargaining.counteroffer(season, deal.flipped())
+  match room.propose(edit season, deal) {
+    :agreed => expect reason is none
+    :countered(given, offer) => expect reason == given and counter == offer.flipped()
+    :refused(given) => expect reason == given and counter is none
+  }
 }

@@ -54,6 +54,14 @@ pub spec fn Season.is_alike_but_for_trust(self, other: Season) -> Bool {
   identical(self, Season { ..other, trust: @trust })
 }
 
+// Says that new deals are all that can have changed. In particular, all trust is as it was.
+pub spec fn Season.has_only_dealt_since(self, earlier: Season) -> Bool {
+  identical(self, Season { ..earlier, contest: @contest })
+    and @contest.deals.starts_with(earlier.contest.deals)
+    and @contest.order == earlier.contest.order
+    and @contest.ballots == earlier.contest.ballots
+}
+
 pub fn Season.years_left(self) -> Int { @years - @year }
 
 pub fn Season.temperament_of(self, country: Country) -> Temperament { @temperaments[Int(country)] }
@@ -61,6 +69,8 @@ pub fn Season.temperament_of(self, country: Country) -> Temperament { @temperame
 pub fn Season.record_of(self, country: Country) -> Record { @records[Int(country)] }
 
 pub fn Season.agree(edit self, deal: Deal) {
+  claim @has_only_dealt_since(old self) and @contest.deals == old @contest.deals + [deal]
+
   @contest.agree(deal)  // allow(slow-guard): a contest has at most one deal for each pair
 }
 
