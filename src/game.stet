@@ -21,6 +21,10 @@ pub type Game {
 }
   // The offers on the table are to the player.
   claim if @phase is :dealing(room) { room.is_for(@player) }
+  // The draft is the player's own, and the show is waiting for it.
+  claim if @phase is :voting(draft) {
+    draft.jury == @player and @season.contest.next_jury() == @player
+  }
   claim every method { @player == old @player }
 
 // Returns a new game, and its opening lines.
@@ -32,6 +36,10 @@ pub fn start(seed: Int, years: Years, player: Country) -> (Game, Text) {
 }
 
 pub fn Game.respond(edit self, line: Str) -> Text {
+  // A line that can't be read, or can't be carried out, changes nothing.
+  claim if commands.parse(line) fails { identical(self, old self) }
+  claim if Game.perform failed _ { identical(self, old self) }
+
   reply = @perform(commands.parse(line)) catch mistake { "{mistake.message}\n" }
   reply + @prompt()
 }
@@ -54,8 +62,35 @@ fn Game.prompt(self) -> Text {
 }
 
 fn Game.perform(edit self, command: Command) -> Text {
-  // A line that's refused changes nothing.
-  claim if fails { identical(self, old self) }
+  // A line that's refused changes nothing, and nor does one that only asks.
+  claim if fails or command is :look | :season | :help { identical(self, old self) }
+
+  // Within a year, no deal is dropped and no points are taken back.
+  claim if @season.year == old @season.year {
+    @season.contest.deals.starts_with(old @season.contest.deals)
+      and @season.contest.ballots.starts_with(old @season.contest.ballots)
+  }
+
+  // A new deal of the player's has the terms that it just offered, or an offer that it just
+  // accepted.
+  claim every deal in @season.contest.deals {
+    (deal.giver != @player and deal.partner != @player)
+      or (old @season.contest.deals).has(deal)
+      or (deal.giver == @player and (old self).consents(command, deal))
+  }
+
+  // The player's jury speaks only on `announce`, and then reads out the draft as it stands.
+  claim command == :announce or @has_kept_silent_since(old self)
+  claim if command == :announce {
+    if old @phase is :voting(draft) {
+      succeeds and @season.contest.ballots == old @season.contest.ballots + [draft]
+    } else {
+      fails
+    }
+  }
+
+  // Making a deal changes nobody's trust.
+  claim if command is :offer(_, _, _) | :accept(_) { @season.trust == old @season.trust }
 
   match command {
     :offer(partner, gives, gets) => {
@@ -91,7 +126,14 @@ fn Game.perform(edit self, command: Command) -> Text {
     }
     :skip if @phase is :listening => {
       var pages = List<Text>()
-      while @phase is :listening { pages.push(@call_next_jury()) }
+      while @phase is :listening {
+        invariant @player == old @player and @has_kept_silent_since(old self)
+        invariant @season.contest.ballots.starts_with(old @season.contest.ballots)
+        invariant @season.contest.deals == old @season.contest.deals
+
+        pages.push(@call_next_jury())
+      }
+
       pages.join("\n")
     }
     :next | :skip => fail Mistake.wrong_moment
@@ -103,6 +145,22 @@ fn Game.perform(edit self, command: Command) -> Text {
       "Your delegation slips out by the stage door.\n"
     }
   }
+}
+
+spec fn Game.consents(self, command: Command, deal: Deal) -> Bool {
+  command == :offer(deal.partner, deal.gives, deal.gets)
+    or (command == :accept(deal.partner) and @phase is :dealing(room) and room.offers.has(deal))
+}
+
+// Says that no points have been announced in the player's name, and that the trust in it is the
+// same.
+spec fn Game.has_kept_silent_since(self, earlier: Game) -> Bool {
+  (every ballot in @season.contest.ballots {
+    ballot.jury != @player or earlier.season.contest.ballots.has(ballot)
+  })
+    and every holder: Country {
+      @season.trust.level(holder, @player) == earlier.season.trust.level(holder, @player)
+    }
 }
 
 // Returns the green room, if the player may now deal with these countries.
@@ -127,6 +185,8 @@ fn Game.draft_for(self, receivers: [Country]) -> Ballot {
 }
 
 fn Game.show_draft(edit self, ballot: Ballot) -> Text {
+  proved require @phase is :voting(_) and ballot.jury == @player
+
   @phase = :voting(ballot)
   briefings.draft(@season.contest, ballot)
 }
@@ -138,6 +198,9 @@ fn Game.open_year(edit self) -> Text {
 
 // Hears a rival's jury, calls the player's, or gives the results if all have spoken.
 fn Game.call_next_jury(edit self) -> Text {
+  claim @has_kept_silent_since(old self) and @season.contest.deals == old @season.contest.deals
+  claim @season.contest.ballots.starts_with(old @season.contest.ballots)
+
   jury = @season.contest.next_jury() else return @close_year()
   if jury != @player { return @announce(juries.rival_ballot(@season, jury)) }
 

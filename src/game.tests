@@ -30,6 +30,49 @@ test "the rivals deal again when the player is done" (seed: Int, player: Country
   expect game.season.contest.deals == expected.contest.deals
 }
 
+// Returns Ardovia's first year, after these lines.
+fn game_after(lines: [Text]) -> Game {
+  var game = start(3, 2, :ardovia).0
+  for line in lines { _ = game.respond(line) }
+  game
+}
+
+const to_the_draft: List<Text> = ["done", "skip"]
+
+test "a line that's refused says why, and costs nothing" {
+  cases: List<(List<Text>, Text, Mistake)> = [
+    ([], "ofer b 12 8", :unknown_command),
+    ([], "offer x 12 8", :unknown_country),
+    ([], "offer b twelve 8", :bad_offer),
+    ([], "offer a 12 8", :own_country),
+    ([], "accept c h", :bad_accept),
+    ([], "accept a", :own_country),
+    ([], "accept b", :no_offer),
+    ([], "", :wrong_moment),
+    ([], "give b 12", :wrong_moment),
+    (["accept c"], "offer c 12 12", :already_dealt),
+    (List.filled(4, "offer b 8 12"), "offer d 12 8", :no_meetings),
+    (["done"], "accept c", :wrong_moment),
+    (to_the_draft, "give b", :bad_give),
+    (to_the_draft, "give a 12", :own_country),
+    (to_the_draft, "rank", :bad_rank),
+    (to_the_draft, "rank b a", :own_country),
+    (to_the_draft + ["announce", "skip"], "skip", :wrong_moment),
+  ]
+  for (lines, line, mistake) in cases {
+    before = game_after(lines)
+    var game = copy before
+    expect game.respond(line) == "{mistake.message}\n" + before.prompt()
+    expect game.phase == before.phase and game.season.contest == before.season.contest
+  }
+}
+
+test "the player's edits are what its jury announces" {
+  game = game_after(to_the_draft + ["rank h g f e d c", "give b 12", "look", "announce"])
+  expect game.season.contest.ballots.last()?.ranking()
+    == [:brisland, :galuria, :fjorden, :elvany, :drevnia, :calmora, :halveth]
+}
+
 fn crowns(strategy: Strategy, seeds: [Int], years: Int) -> Int {
   seeds.sum(seed => {
     game = players.play(seed, years, strategy).0

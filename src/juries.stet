@@ -94,9 +94,13 @@ fn best_ballot(
 // Tries every way to give the marks from this place down, of which there are at most 5,040. Returns
 // the best, and what those marks are worth.
 fn best_from(ballot: Ballot, place: Int, values: Values) -> (Ballot, Int) {
+  claim result.0.jury == ballot.jury
+
   mark = scale.get(place) else return (ballot, 0)
   var best: (Ballot, Int)? = none
   for singer in Country.all {
+    invariant if best is some((found, _)) { found.jury == ballot.jury }
+
     if not 0 < ballot.points_for(singer) <= mark { continue }
     var tried = ballot
     tried.award(singer, mark)
