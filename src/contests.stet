@@ -143,6 +143,9 @@ pub fn Contest.total(self, country: Country) -> Int {
 
 // Returns a country's place, from 1. Countries that are level share the higher place.
 pub fn Contest.place_of(self, country: Country) -> Int {
+  claim 1 <= result <= country_count
+  claim (result == 1) == every other: Country { @total(other) <= @total(country) }
+
   1 + Country.all.count(other => @total(other) > @total(country))
 }
 

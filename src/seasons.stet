@@ -30,11 +30,12 @@ pub type Season {
   temperaments: [Temperament; country_count],
   rng: Rng,
 }
-  // Only a jury that speaks changes anyone's trust.
-  claim every method except [announce] { @trust == old @trust }
+  // Only a jury that speaks changes anyone's trust or record.
+  claim every method except [announce] { @trust == old @trust and @records == old @records }
 
 pub fn Season.new(seed: Int, years: Years) -> Season {
   claim every holder: Country, subject: Country { result.trust.level(holder, subject) == 50 }
+  claim every country: Country { result.record_of(country).crowns == 0 }
 
   var rng = random.new(seed)
   lineup = Lineup.draw(edit rng)
@@ -98,11 +99,32 @@ pub fn Season.announce(edit self, ballot: Ballot) {
     }
   }
 
+  // Crowns are earned once a year, when the last jury has spoken, by the place in that contest.
+  claim every country: Country {
+    earned = @record_of(country).crowns - (old self).record_of(country).crowns
+    earned == if @contest.ballots.size == 8 { prize(@contest.place_of(country)) } else { 0 }
+  }
+
   @contest.announce(ballot)
   @trust.hear(ballot.jury, conduct_of(@contest, ballot.jury))
   if @contest.next_jury() is none {
     add_results(edit @records, @contest)
     @recent = copy (@recent + [@contest]).last_items(blocs.contests_considered)
+  }
+}
+
+// The crowns that the player is told of. It's written out again, so that a slip in
+// `crowns_by_place` can't change the claims too.
+pub spec fn prize(place: Int) -> Int {
+  match place {
+    1 => 10
+    2 => 7
+    3 => 5
+    4 => 4
+    5 => 3
+    6 => 2
+    7 => 1
+    else => 0
   }
 }
 
@@ -120,6 +142,11 @@ fn conduct_of(contest: Contest, jury: Country) -> Conduct {
 }
 
 fn add_results(edit records: [Record; country_count], contest: Contest) {
+  claim every country: Country {
+    records[Int(country)].crowns
+      == (old records)[Int(country)].crowns + prize(contest.place_of(country))
+  }
+
   for country in Country.all {
     place = contest.place_of(country)
     conduct = conduct_of(contest, country)
@@ -143,6 +170,9 @@ pub fn Season.begin_next_year(edit self) {
 // Returns a country's place in the season, from 1. Countries level on crowns share the higher
 // place.
 pub fn Season.place_of(self, country: Country) -> Int {
+  claim (result == 1)
+    == every other: Country { @record_of(other).crowns <= @record_of(country).crowns }
+
   1 + @records.count(record => record.crowns > @record_of(country).crowns)
 }
 

@@ -63,3 +63,52 @@ test "of two seasons that differ in one ballot, the cheat is trusted less and no
     expect jury.others().all(other => foul.trust.level(holder, other) == 50)
   }
 }
+
+test "payback is neither a betrayal nor a promise kept" (seed: Int) {
+  var season = Season.new(seed, 1)
+  [cheat, victim, ..] = season.contest.order
+  season.agree(Deal { giver: cheat, partner: victim, gives: 12, gets: 12 })
+  season.announce(giving(cheat, victim, 1))
+  season.announce(giving(victim, cheat, 1))
+  finish_contest(edit season)
+  expect season.record_of(cheat) is Record { kept: 0, betrayals: 1, .. }
+  expect season.record_of(victim) is Record { kept: 0, betrayals: 0, .. }
+}
+
+fn finish_contest(edit season: Season) {
+  while season.contest.next_jury() is some(jury) { season.announce(Ballot.new(jury)) }
+}
+
+// Each country should get each of the eight turns about 50 times in 400 draws.
+fn is_fair(orders: [Order]) -> Bool {
+  orders.size == 400
+    and Country.all.all(
+      country => List
+        .filled_by(8, turn => turn)
+        .all(turn => 25 <= orders.count(order => order[turn] == country) <= 75)
+    )
+}
+
+test "the first speaking order is a fair draw" {
+  expect is_fair(List.filled_by(400, seed => Season.new(seed, 1).contest.order))
+}
+
+test "the order and the songs are drawn again each year, and the temperaments aren't" {
+  first = Season.new(1, 401)
+  var season = copy first, orders = List<Order>()
+  while season.years_left() > 0 {
+    (order, lineup) = (season.contest.order, copy season.lineup)
+    finish_contest(edit season)
+    season.begin_next_year()
+    expect season.contest.order != order and season.lineup != lineup
+    orders.push(season.contest.order)
+  }
+
+  expect is_fair(orders) and Set.of(orders).size > 390
+  expect season.temperaments == first.temperaments
+}
+
+test "any country may have any temperament" {
+  (country, temperament) = (each(Country.all), each(Temperament.all))
+  expect List.filled_by(40, seed => Season.new(seed, 1).temperament_of(country)).has(temperament)
+}

@@ -1,4 +1,4 @@
-// The spec's rule about trust, for two seasons that differ only in what one jury announces.
+// The rules of a season that compare two ballots, or two countries.
 part of seasons
 
 // All else equal, nobody trusts a jury more for breaking more. The worse ballot breaks every
@@ -52,4 +52,34 @@ fn after(season: Season, ballot: Ballot) -> Season {
   var next = copy season
   next.announce(ballot)
   next
+}
+
+// More points always earn more crowns, and the same points earn the same.
+pub proof fn crowns_follow_points(contest: Contest, one: Country, other: Country) {
+  claim if contest.total(one) > contest.total(other) {
+    prize(contest.place_of(one)) > prize(contest.place_of(other))
+  }
+
+  claim if contest.total(one) == contest.total(other) {
+    prize(contest.place_of(one)) == prize(contest.place_of(other))
+  }
+
+  if contest.total(one) > contest.total(other) {
+    fewer_are_ahead(
+      Country.all.map(country => contest.total(country)),
+      contest.total(one),
+      contest.total(other),
+    )
+    prove Country.all.map(country => contest.total(country))[Int(one)] == contest.total(one)
+    prove contest.place_of(one) < contest.place_of(other)
+  }
+}
+
+// Fewer totals are above a high one than are above a low one.
+proof fn fewer_are_ahead(totals: [Int], high: Int, low: Int) {
+  require high > low
+  claim totals.count(total => total > high) + Int(totals.has(high))
+    <= totals.count(total => total > low)
+
+  if totals.size > 0 { fewer_are_ahead(totals[..totals.size - 1], high, low) }
 }
