@@ -30,6 +30,27 @@ test "the rivals deal again when the player is done" (seed: Int, player: Country
   expect game.season.contest.deals == expected.contest.deals
 }
 
+test "each rival announces its own choice, and the player starts from its first draft" (
+  seed: Int,
+  player: Country,
+) {
+  var game = start(seed, 1, player).0
+  for line in ["done", "skip", "announce", "skip"] { _ = game.respond(line) }
+  var replay = Season.new(seed, 1)
+  for deal in game.season.contest.deals { replay.agree(deal) }
+  for jury in game.season.contest.order {
+    replay.announce(
+      if jury == player {
+        juries.suggested_ballot(replay, jury)
+      } else {
+        juries.rival_ballot(replay, jury)
+      }
+    )
+  }
+
+  expect game.season.contest == replay.contest
+}
+
 // Returns Ardovia's first year, after these lines.
 fn game_after(lines: [Text]) -> Game {
   var game = start(3, 2, :ardovia).0

@@ -1,5 +1,5 @@
 import ./deals { TopMark, oversold_count }
-import ./fixtures { giving }
+import ./fixtures { giving, year_after_betrayal }
 
 // Has the juries at these two turns swap 12s, and plays until the first of them is called. The
 // partner gives `received` if it speaks earlier.
@@ -64,6 +64,47 @@ test "only a close competitor is a threat" (seed: Int) {
   }
 }
 
+test "a jury marks a close competitor down, and never up" {
+  var marked_down = 0
+  for seed in 0..20 {
+    var season = Season.new(seed, 5)
+    for jury in copy season.contest.order[..7] { season.announce(rival_ballot(season, jury)) }
+    jury = season.contest.order[7]
+    ballot = rival_ballot(season, jury)
+    for close in jury.others().filter(singer => threat(season, jury, singer) > 0) {
+      for safe in jury.others().filter(singer => threat(season, jury, singer) == 0) {
+        gets_less = ballot.points_for(close) < ballot.points_for(safe)
+        if season.lineup.liking(jury, close) <= season.lineup.liking(jury, safe) {
+          expect gets_less
+        } else {
+          marked_down += Int(gets_less)
+        }
+      }
+    }
+  }
+
+  expect marked_down > 0
+}
+
+test "a jury thinks less of a song from a country that it distrusts" (seed: Int) {
+  season = year_after_betrayal(seed, 2, cheat: :ardovia, victim: :brisland)
+  expect fondness(season, :brisland, :ardovia) == season.lineup.liking(:brisland, :ardovia) - 6
+  expect fondness(season, :ardovia, :brisland) == season.lineup.liking(:ardovia, :brisland) + 2
+}
+
+test "a jury would pay to keep its word, unless it was cheated" (seed: Int) {
+  (years, years_feared) = each((1, 0), (2, 1), (4, 3), (9, 3))
+  (waiting, deal) = at_call(seed, years, 1, 2, 12)
+  temperament = waiting.temperament_of(deal.giver)
+  word = temperament.conscience + temperament.prudence * years_feared
+  expect value_of_keeping(waiting, Deal { ..deal, gives: 8 }) == word + 25 * 12
+
+  (paid, paid_deal) = at_call(seed, years, 1, 0, 12)
+  expect value_of_keeping(paid, paid_deal) == word
+  (cheated, cheated_deal) = at_call(seed, years, 1, 0, 10)
+  expect value_of_keeping(cheated, cheated_deal) < 0
+}
+
 test "with no deals, the marks follow the jury's wishes" (jury: Country, wishes: [i8; 8]) {
   ballot = best_ballot(jury, [], singer => wishes[Int(singer)], _ => 0)
   expect ballot.ranking().map(singer => wishes[Int(singer)]).reversed().is_sorted()
@@ -93,4 +134,40 @@ test "the player's draft breaks only the promises that it has to" (
   ballot = suggested_ballot(season, :ardovia)
   expect promises.count(deal => ballot.points_for(deal.partner) < deal.gives)
     == oversold_count(promises)
+}
+
+data Promise { gives: TopMark, is_cheat: Bool }
+
+test "the player's draft drops its promises to cheats before any other" (
+  seed: Int,
+  promises: [Promise?; 7],
+) {
+  // The partners who speak after the player haven't cheated, whatever they mean to do.
+  var season = Season.new(seed, 1)
+  turn = each(4, 7)
+  player = season.contest.order[turn]
+  partners = season.contest.order.filter(country => country != player)
+  var to_the_honest = List<Deal>()
+  for at, partner in partners {
+    promise = promises[at] else continue
+    deal = Deal { giver: player, partner, gives: promise.gives, gets: 8 }
+    season.agree(deal)
+    if at >= turn or not promise.is_cheat { to_the_honest.push(deal) }
+  }
+
+  for at, partner in partners[..turn] {
+    season.announce(giving(partner, player, if promises[at]?.is_cheat == true { 1 } else { 8 }))
+  }
+
+  ballot = suggested_ballot(season, player)
+  for promised in [season.contest.deals, to_the_honest] {
+    expect promised.count(deal => ballot.points_for(deal.partner) < deal.gives)
+      == oversold_count(promised)
+  }
+}
+
+test "with no promises, the player's draft follows its jury's taste" (seed: Int, player: Country) {
+  season = Season.new(seed, 1)
+  ranking = suggested_ballot(season, player).ranking()
+  expect ranking.map(singer => -season.lineup.liking(player, singer)).is_sorted()
 }

@@ -75,3 +75,12 @@ test "a year's songs all differ, and have one favorite" (seed: Int) {
   expect Set.of(lineup.songs.map(song => song.title)).size == country_count
   expect lineup.songs.count(song => song.buzz == 5) == 1
 }
+
+test "a jury's liking is 8 for each star of buzz, and up to 30 of its own taste" (seed: Int) {
+  var rng = random.new(seed)
+  lineup = Lineup.draw(edit rng)
+  for singer in Country.all {
+    tastes = Country.all.map(jury => lineup.liking(jury, singer) - 8 * lineup.song_of(singer).buzz)
+    expect tastes.all(taste => 0 <= taste <= 30)
+  }
+}
