@@ -64,10 +64,153 @@ fn check_speeches(speeches: [Speech]) {
   }
 }
 
-fn check_scoreboard(rows: [List<Text>], speeches: [Speech]) {
+fn Speech.count(self, heading: Str) -> Int { @verdicts.count(verdict => verdict.0 == heading) }
+
+fn total_of(name: Str, speeches: [Speech]) -> Int {
+  speeches.sum(speech => speech.points.get(name) else 0)
+}
+
+// Countries that are level share the higher place.
+fn place_among(score: Int, scores: [Int]) -> Int {
+  1 + (scores.sorted().reversed().find(score) else panic("nobody scored {score}"))
+}
+
+fn place_after(name: Str, speeches: [Speech]) -> Int {
+  place_among(total_of(name, speeches), names.map(other => total_of(other, speeches)))
+}
+
+const ordinals: [Text; 8] = ["1st", "2nd", "3rd", "4th", "5th", "6th", "7th", "8th"]
+
+// Returns the words of each line that has this text in it.
+fn lines_with(text: Str, part: Str) -> List<List<Text>> {
+  text.lines().filter(line => line.contains(part)).map(line => words_of(line))
+}
+
+fn check_running_totals(year: Str, speeches: [Speech], player: Str) {
+  reports = lines_with(year, "On top:")
+  expect reports.size == 8
+  for turn, report in reports {
+    so_far = speeches[..=turn]
+    leaders = report[2..8].chunks(2).map(pair => (pair[0], number(pair[1])))
+    expect leaders.map(leader => leader.1)
+      == names.map(name => total_of(name, so_far)).sorted().reversed()[..3]
+    expect leaders.all(((name, total)) => total == total_of(name, so_far))
+    expect report[8..].join(" ")
+      == "You are {ordinals[place_after(player, so_far) - 1]} on {total_of(player, so_far)}"
+  }
+}
+
+fn check_results(year: Str, speeches: [Speech]) {
+  expect lines_with(year, " wins year ").map(line => line[0])
+    == names.filter(name => place_after(name, speeches) == 1)
+
+  // The list of betrayals has just the promises that were called BROKEN, in the same order.
+  var betrayals = List<Text>()
+  for speech in speeches {
+    for (heading, partner, promised) in speech.verdicts {
+      if heading != "BROKEN" { continue }
+      betrayals.push(
+        "{speech.jury} promised {partner} {promised} gave {total_of(partner, [speech])}"
+      )
+    }
+  }
+
+  listed = lines_with(year, " promised ").filter(line => names.has(line[0]))
+  expect listed.map(line => line.join(" ")) == betrayals
+  expect year.contains("No betrayals this year") == betrayals.is_empty()
+}
+
+// The announcements of each year so far.
+type History = List<List<Speech>>
+
+fn crowns_of(name: Str, history: History) -> Int {
+  history.sum(speeches => [10, 7, 5, 4, 3, 2, 1, 0][place_after(name, speeches) - 1])
+}
+
+fn season_place(name: Str, history: History) -> Int {
+  place_among(crowns_of(name, history), names.map(other => crowns_of(other, history)))
+}
+
+fn verdict_count(name: Str, heading: Str, history: History) -> Int {
+  history.sum(speeches => speech_of(name, speeches).count(heading))
+}
+
+fn speech_of(name: Str, speeches: [Speech]) -> read Speech {
+  speeches.first_where(speech => speech.jury == name) else panic("{name} never spoke")
+}
+
+fn check_season_table(rows: [List<Text>], history: History) {
+  expect rows.map(row => row[1]).sorted() == names
   expect rows.map(row => -number(row[2])).is_sorted()
   for row in rows {
-    expect number(row[2]) == speeches.sum(speech => speech.points.get(row[1]) else 0)
+    name = row[1]
+    expect row[0] == ordinals[season_place(name, history) - 1]
+    expect row[2..].map(cell => number(cell)) == [
+      crowns_of(name, history),
+      history.count(speeches => place_after(name, speeches) == 1),
+      verdict_count(name, "Kept", history),
+      verdict_count(name, "BROKEN", history),
+    ]
+  }
+}
+
+fn check_blocs(report: Str, history: History) {
+  expect report.contains("too early") == (history.size == 1)
+  if history.size == 1 { return }
+
+  recent = history.last_items(3)
+  expect report.contains("over the last {recent.size} years")
+  var placed = List<Text>()
+  for line in lines_with(report, "points a vote") {
+    members = line.filter(word => names.has(word))
+    expect members.size >= 2 and not members.any(member => placed.has(member))
+    expect line[0] == ["Duet", "Trio", "Chorus"][min(members.size - 2, 2)]
+    for one in members {
+      expect members.all(other => other == one or are_allies(one, other, recent))
+    }
+
+    placed.extend(members)
+  }
+
+  // No two allies are both left out.
+  loners = names.filter(name => not placed.has(name))
+  for one in loners {
+    expect not loners.any(other => are_allies(one, other, recent))
+  }
+
+  expect report.contains("No voting bloc") == placed.is_empty()
+}
+
+fn are_allies(one: Str, other: Str, recent: [List<Speech>]) -> Bool {
+  [(one, other), (other, one)].all(((jury, receiver)) => {
+    recent.sum(speeches => speech_of(jury, speeches).points.get(receiver) else 0) >= 8 * recent.size
+  })
+}
+
+fn check_last_lines(transcript: Str, player: Str, history: History) {
+  [champions] = lines_with(transcript, "The season goes to ") else panic("it should be said once")
+  [farewell] = lines_with(transcript, "You finish ") else panic("it should be said once")
+  expect champions[4..].filter(word => word != "and")
+    == names.filter(name => season_place(name, history) == 1)
+
+  betrayals = verdict_count(player, "BROKEN", history)
+  expect farewell[..3].join(" ") == "You finish {ordinals[season_place(player, history) - 1]}"
+  expect farewell[3..].join(" ")
+    == if betrayals > 0 {
+      "with {betrayals} {if betrayals == 1 { "betrayal" } else { "betrayals" }} to your name"
+    } else if history.any(speeches => not speech_of(player, speeches).verdicts.is_empty()) {
+      "with clean hands"
+    } else {
+      "and nobody ever had your word to test"
+    }
+}
+
+fn check_scoreboard(rows: [List<Text>], speeches: [Speech]) {
+  expect rows.map(row => -number(row[2])).is_sorted()
+  expect rows.map(row => row[1]).sorted() == names
+  for row in rows {
+    expect row[0] == ordinals[place_after(row[1], speeches) - 1]
+    expect number(row[2]) == total_of(row[1], speeches)
     expect row[3..] == speeches.map(speech => {
       points = speech.points.get(row[1]) else return "-"
       verdict = speech.verdicts.first_where(each => each.1 == row[1]) else return "{points}"
@@ -84,14 +227,21 @@ pub fn check(transcript: Str, player: Str, year_count: Int) {
     .map(parts => parts.join(""))
   expect years.size == 1 + year_count
   var ceilings = Map<Text, Int>()  // the trust in the player before a betrayal last year
+  var history: History = []
   for year in years[1..] {
     speeches = speeches_in(year)
     expect speeches.map(speech => speech.jury) == last_table(year, "Buzz").map(row => row[1])
     check_speeches(speeches)
     check_scoreboard(last_table(year, "Scoreboard"), speeches)
+    check_running_totals(year, speeches, player)
+    check_results(year, speeches)
+
+    history.push(speeches)
+    check_season_table(last_table(year, "Crowns"), history)
+    check_blocs(year.split_text("Promises kept").last() else panic("no results"), history)
 
     // The player is held to the deals that it was shown, and to no others.
-    own = speeches.first_where(speech => speech.jury == player) else panic("the player never spoke")
+    own = speech_of(player, speeches)
     shown = year.lines().filter(line => line.starts_with("Deal with")).map(line => words_of(line))
     expect Set.of(own.verdicts.map(verdict => (verdict.1, verdict.2)))
       == Set.of(shown.map(line => (line[2], number(line[5]))))
@@ -101,4 +251,6 @@ pub fn check(transcript: Str, player: Str, year_count: Int) {
     for rival, ceiling in ceilings { expect levels.get(rival) is some(level) and level <= ceiling }
     ceilings = if own.verdicts.any(verdict => verdict.0 == "BROKEN") { levels } else { Map() }
   }
+
+  check_last_lines(transcript, player, history)
 }

@@ -253,7 +253,7 @@ fn Game.finale(self) -> Text {
 
   champions = Country.all.filter(country => @season.place_of(country) == 1)
   name = match @season.record_of(@player) {
-    Record { betrayals: 0, kept: 0, .. } => "and nobody ever had your word to test"
+    Record { betrayals: 0, kept: 0, paybacks: 0, .. } => "and nobody ever had your word to test"
     Record { betrayals: 0, .. } => "with clean hands"
     Record { betrayals, .. } => "with {betrayals.with_noun("betrayal", "betrayals")} to your name"
   }

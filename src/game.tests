@@ -173,3 +173,14 @@ test "what's printed follows the rules, whatever is typed" (
   expect game.phase is :over
   audit.check(transcript, player.title, 2)
 }
+
+test "a player whose only broken promise was payback did have its word tested" {
+  var game = start(34, 1, :ardovia).0
+  var transcript = ""
+  for line in ["offer d 12 8", "done", "skip", "give d 1", "announce", "skip"] {
+    transcript += game.respond(line)
+  }
+
+  expect transcript.contains("Broken, as payback: promised Drevnia 12, gave 1.")
+  expect transcript.ends_with(", with clean hands.\n")
+}

@@ -17,7 +17,13 @@ pub type Years = Int where it >= 1
 pub const crowns_by_place: [Int; country_count] = [10, 7, 5, 4, 3, 2, 1, 0]
 
 // A country's results in the contests that are over.
-pub data Record { crowns: Int = 0, wins: Int = 0, kept: Int = 0, betrayals: Int = 0 }
+pub data Record {
+  crowns: Int = 0,
+  wins: Int = 0,
+  kept: Int = 0,
+  paybacks: Int = 0,
+  betrayals: Int = 0,
+}
 
 pub type Season {
   pub readonly years: Years,
@@ -154,6 +160,7 @@ fn add_results(edit records: [Record; country_count], contest: Contest) {
     record.crowns += crowns_by_place[place - 1]
     record.wins += Int(place == 1)
     record.kept += conduct.count(outcome => outcome == :kept)
+    record.paybacks += conduct.count(outcome => outcome == :payback)
     record.betrayals += conduct.count(outcome => outcome == :betrayal)
   }
 }

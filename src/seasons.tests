@@ -71,8 +71,8 @@ test "payback is neither a betrayal nor a promise kept" (seed: Int) {
   season.announce(giving(cheat, victim, 1))
   season.announce(giving(victim, cheat, 1))
   finish_contest(edit season)
-  expect season.record_of(cheat) is Record { kept: 0, betrayals: 1, .. }
-  expect season.record_of(victim) is Record { kept: 0, betrayals: 0, .. }
+  expect season.record_of(cheat) is Record { kept: 0, paybacks: 0, betrayals: 1, .. }
+  expect season.record_of(victim) is Record { kept: 0, paybacks: 1, betrayals: 0, .. }
 }
 
 fn finish_contest(edit season: Season) {
