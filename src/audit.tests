@@ -205,6 +205,98 @@ fn check_last_lines(transcript: Str, player: Str, history: History) {
     }
 }
 
+// Works out a rival's trust in the player from the start, by the rules in NOTES.md.
+fn trust_in(player: Str, rival: Str, history: [List<Speech>]) -> Int {
+  var level = 50
+  for speeches in history {
+    speech = speech_of(player, speeches)
+    heading =
+      speech.verdicts.first_where(verdict => verdict.1 == rival).map(verdict => verdict.0) else ""
+    level -= 5 * speech.count("BROKEN")
+    if heading == "BROKEN" { level -= 25 }
+    if heading == "Broken as payback" { level -= 10 }
+    if speech.count("BROKEN") == 0 {
+      if heading == "Kept" { level += 12 }
+      if heading == "" and level < 50 { level = min(level + 10, 50) }
+    }
+
+    level = level.clamp(0, 100)
+  }
+
+  level
+}
+
+// `earlier` has the years before this one.
+fn check_green_room(rows: [List<Text>], speeches: [Speech], player: Str, earlier: History) {
+  juries = speeches.map(speech => speech.jury)
+  expect rows.map(row => row[0]) == juries.filter(jury => jury != player)
+  before_player = juries[..juries.find(player) else panic("the player never spoke")]
+  for row in rows {
+    rival = row[0]
+    expect row[1] == if before_player.has(rival) { "before" } else { "after" }
+    level = number(row[3].trim_suffix("%"))
+    expect level == trust_in(player, rival, earlier)
+    expect number(row[4]) == verdict_count(rival, "Kept", earlier)
+    expect number(row[5]) == verdict_count(rival, "BROKEN", earlier)
+
+    // Whatever the amounts are, trust doesn't rise over a year in which the player betrayed anyone.
+    if earlier.last() is some(last) and speech_of(player, last).count("BROKEN") > 0 {
+      expect level <= trust_in(player, rival, earlier[..earlier.size - 1])
+    }
+
+    // Those who were seen together do have a deal.
+    for partner in row[6..] {
+      expect partner != player and speech_of(rival, speeches).promise_to(partner) is not none
+    }
+  }
+}
+
+fn Speech.promise_to(self, partner: Str) -> Int? {
+  (try @verdicts.first_where(verdict => verdict.1 == partner)).2
+}
+
+// Both sides are held to the deals that the player was shown, and to no others.
+fn check_own_deals(year: Str, speeches: [Speech], player: Str) {
+  held_to = speech_of(player, speeches).verdicts.map(((_, partner, gives)) => {
+    gets = speech_of(partner, speeches).promise_to(player) else panic("{partner} promised nothing")
+    "Deal with {partner} you give {gives} they give {gets}"
+  })
+
+  expect Set.of(lines_with(year, "Deal with ").map(line => line.join(" "))) == Set.of(held_to)
+}
+
+// The last draft that the player saw is what was announced, and it foretold the totals and
+// verdicts.
+fn check_draft(year: Str, speeches: [Speech], player: Str) {
+  turn = speeches.find_where(speech => speech.jury == player) else panic("the player never spoke")
+  (own, before) = (speeches[turn], speeches[..turn])
+  rows = last_table(year, "Total then")
+  expect rows[..7].map(row => number(row[0])) == [12, 10, 8, 6, 4, 2, 1]
+  expect number(rows[7][2]) == total_of(player, before)
+  for row in rows[..7] {
+    name = row[1]
+    expect own.points.get(name) == number(row[0])
+    expect number(row[2]) == total_of(name, speeches[..=turn])
+    expect row[3..].join(" ") == expected_note(own, speech_of(name, speeches), before)
+  }
+}
+
+fn expected_note(own: Speech, theirs: Speech, before: [Speech]) -> Text {
+  (heading, _, gives) = own.verdicts.first_where(verdict => verdict.1 == theirs.jury) else return ""
+  gets = theirs.promise_to(own.jury) else panic("{theirs.jury} promised nothing")
+  effect = match heading {
+    "Kept" => "keeps"
+    "BROKEN" => "BETRAYAL: breaks"
+    else => "payback: breaks"
+  }
+
+  if before.any(speech => speech.jury == theirs.jury) {
+    "{effect} your {gives}; they gave you {total_of(own.jury, [theirs])} of {gets}"
+  } else {
+    "{effect} your {gives}; they still owe you {gets}"
+  }
+}
+
 fn check_scoreboard(rows: [List<Text>], speeches: [Speech]) {
   expect rows.map(row => -number(row[2])).is_sorted()
   expect rows.map(row => row[1]).sorted() == names
@@ -226,7 +318,6 @@ pub fn check(transcript: Str, player: Str, year_count: Int) {
     .chunks_by(year => words_of(year)[0])
     .map(parts => parts.join(""))
   expect years.size == 1 + year_count
-  var ceilings = Map<Text, Int>()  // the trust in the player before a betrayal last year
   var history: History = []
   for year in years[1..] {
     speeches = speeches_in(year)
@@ -235,21 +326,13 @@ pub fn check(transcript: Str, player: Str, year_count: Int) {
     check_scoreboard(last_table(year, "Scoreboard"), speeches)
     check_running_totals(year, speeches, player)
     check_results(year, speeches)
+    check_green_room(last_table(year, "Trusts you")[..7], speeches, player, history)
+    check_own_deals(year, speeches, player)
+    check_draft(year, speeches, player)
 
     history.push(speeches)
     check_season_table(last_table(year, "Crowns"), history)
     check_blocs(year.split_text("Promises kept").last() else panic("no results"), history)
-
-    // The player is held to the deals that it was shown, and to no others.
-    own = speech_of(player, speeches)
-    shown = year.lines().filter(line => line.starts_with("Deal with")).map(line => words_of(line))
-    expect Set.of(own.verdicts.map(verdict => (verdict.1, verdict.2)))
-      == Set.of(shown.map(line => (line[2], number(line[5]))))
-
-    levels =
-      Map.of(last_table(year, "Trusts you")[..7], row => (row[0], number(row[3].trim_suffix("%"))))
-    for rival, ceiling in ceilings { expect levels.get(rival) is some(level) and level <= ceiling }
-    ceilings = if own.verdicts.any(verdict => verdict.0 == "BROKEN") { levels } else { Map() }
   }
 
   check_last_lines(transcript, player, history)

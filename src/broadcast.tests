@@ -62,3 +62,26 @@ test "a bloc is shown with the average that its members trade" {
 
     """
 }
+
+// Returns what's said of Ardovia's breaking a swap of 10s with Brisland, which speaks next.
+fn gossip_after(given: ballots.Mark, received: ballots.Mark, other_deals: [Deal] = []) -> Text {
+  deal = Deal { giver: :ardovia, partner: :brisland, gives: 10, gets: 10 }
+  var contest = Contest.new(Country.all)
+  for agreed in [deal] + other_deals { contest.agree(agreed) }
+  contest.announce(giving(:ardovia, :brisland, given))
+  contest.announce(giving(:brisland, :ardovia, received))
+  gossip(contest, deal)
+}
+
+test "the press says how the victim answered, and suggests a motive only if there's one" {
+  expect gossip_after(8, 4) == "Brisland hit back with 4."
+  expect gossip_after(2, 2) == "Brisland hit back with 2."
+  expect gossip_after(8, 10)
+    == "Brisland still paid up, with 10. Ardovia finished just 2 ahead of Brisland."
+  expect gossip_after(8, 12) == "Brisland still paid up, with 12."
+
+  deal = Deal { giver: :ardovia, partner: :calmora, gives: 10, gets: 8 }
+  expect gossip_after(8, 4, [deal]) == "Brisland hit back with 4."
+  expect gossip_after(8, 4, [deal, Deal { ..deal, partner: :elvany }])
+    == "Brisland hit back with 4. Ardovia had sold more than it owned."
+}

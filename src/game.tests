@@ -184,3 +184,15 @@ test "a player whose only broken promise was payback did have its word tested" {
   expect transcript.contains("Broken, as payback: promised Drevnia 12, gave 1.")
   expect transcript.ends_with(", with clean hands.\n")
 }
+
+test "the memoirs give each rival's true temperament" (seed: Int) {
+  (game, transcript) = players.play(seed, 1, :aloof)
+  for temperament in Temperament.all {
+    line = transcript.lines().first_where(each => each.starts_with("  The {temperament.name}: "))
+      else panic("no line")
+    for country in Country.all {
+      expect line.contains(country.title)
+        == (country != game.player and game.season.temperament_of(country) == temperament)
+    }
+  }
+}

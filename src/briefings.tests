@@ -1,0 +1,48 @@
+const uneven = Deal { giver: :ardovia, partner: :calmora, gives: 12, gets: 8 }
+
+test "deals and offers say who gives what, and overselling is pointed out" {
+  var season = Season.new(3, 2)
+  var room = GreenRoom.open(edit season, :ardovia)
+  _ = room.propose(edit season, uneven)
+  expect open_business(season.contest, room, :ardovia) == """
+    Deal with Calmora: you give 12, they give 8.
+    Offer from Halveth: you give 12, they give 10.
+    Offer from Galuria: you give 12, they give 10.
+
+    """
+
+  room.accept(edit season, :galuria)
+  expect open_business(season.contest, room, :ardovia) == """
+    Deal with Calmora: you give 12, they give 8.
+    Deal with Galuria: you give 12, they give 10.
+    Offer from Halveth: you give 12, they give 10.
+    You've sold more than you own, and must break 1 promise.
+
+    """
+}
+
+test "the green room shows who has met, but not who has met the player" {
+  var season = Season.new(3, 2)
+  season.agree(uneven)
+  season.agree(Deal { ..uneven, giver: :elvany })
+  expect delegations(season, :ardovia) == """
+    Green room  Speaks      Trusts you  Kept  Betrayed  Seen with
+    Fjorden     before you         50%     0         0
+    Calmora     before you         50%     0         0  Elvany
+    Drevnia     before you         50%     0         0
+    Halveth     before you         50%     0         0
+    Galuria     before you         50%     0         0
+    Brisland    after you          50%     0         0
+    Elvany      after you          50%     0         0  Calmora
+
+    """
+}
+
+test "a reply gives the rival's reason, and a counteroffer says who gives what" {
+  expect reply(:calmora, :agreed) == "Calmora: \"We have a deal. We never spoke.\"\n"
+  expect reply(:calmora, :refused(:sold_out))
+    == "Calmora: \"Those points are spoken for. No deal.\"\n"
+  expect reply(:calmora, :refused(:distrusted)).contains("Not with your record.")
+  expect reply(:calmora, :countered(:too_little, uneven))
+    == "Calmora: \"That isn't worth our while. Say your 12 for our 8?\"\n"
+}
