@@ -169,6 +169,9 @@ fn check_blocs(report: Str, history: History) {
       expect members.all(other => other == one or are_allies(one, other, recent))
     }
 
+    traded = members.sum(jury => members.sum(receiver => points_over(recent, jury, receiver)))
+    votes = members.size * (members.size - 1) * recent.size
+    expect line.has((F64(traded) / F64(votes)).to_fixed(1))
     placed.extend(members)
   }
 
@@ -181,10 +184,13 @@ fn check_blocs(report: Str, history: History) {
   expect report.contains("No voting bloc") == placed.is_empty()
 }
 
+fn points_over(years: [List<Speech>], jury: Str, receiver: Str) -> Int {
+  years.sum(speeches => speech_of(jury, speeches).points.get(receiver) else 0)
+}
+
 fn are_allies(one: Str, other: Str, recent: [List<Speech>]) -> Bool {
-  [(one, other), (other, one)].all(((jury, receiver)) => {
-    recent.sum(speeches => speech_of(jury, speeches).points.get(receiver) else 0) >= 8 * recent.size
-  })
+  points_over(recent, one, other) >= 8 * recent.size
+    and points_over(recent, other, one) >= 8 * recent.size
 }
 
 fn check_last_lines(transcript: Str, player: Str, history: History) {
@@ -322,6 +328,10 @@ pub fn check(transcript: Str, player: Str, year_count: Int) {
   for year in years[1..] {
     speeches = speeches_in(year)
     expect speeches.map(speech => speech.jury) == last_table(year, "Buzz").map(row => row[1])
+    expect last_table(year, "Buzz").map(row => row[0]) == ordinals
+    expect lines_with(year, " jury: ").map(line => line[0]) == ordinals
+    expect words_of(year)[..3].join(" ") == "{history.size + 1} of {year_count}"
+    expect lines_with(year, " wins year ").all(line => number(line[3]) == history.size + 1)
     check_speeches(speeches)
     check_scoreboard(last_table(year, "Scoreboard"), speeches)
     check_running_totals(year, speeches, player)

@@ -117,6 +117,12 @@ test "a rival counters whenever it can, with the nearest terms" (seed: Int, refu
     all_terms(refused.giver, refused.partner).filter(deal => refusal(season, deal) is none)
   expect counteroffer(season, refused).map(counter => distance(counter, refused))
     == acceptable.map(deal => distance(deal, refused)).min()
+
+  // Of terms that are as near, it picks those in which it gives most.
+  counter = counteroffer(season, refused) else return
+  expect acceptable.all(
+    deal => distance(deal, refused) > distance(counter, refused) or deal.gives <= counter.gives
+  )
 }
 
 // Lists the deals that a rival could make now with any of these countries, and that suit both.

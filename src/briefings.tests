@@ -46,3 +46,13 @@ test "a reply gives the rival's reason, and a counteroffer says who gives what" 
   expect reply(:calmora, :countered(:too_little, uneven))
     == "Calmora: \"That isn't worth our while. Say your 12 for our 8?\"\n"
 }
+
+test "the help gives the marks and the crowns that the game uses" {
+  for numbers in [
+    ballots.scale.map(mark => "{mark}"),
+    seasons.crowns_by_place.map(crowns => "{crowns}"),
+  ] {
+    last = numbers.size - 1
+    expect help.contains("{numbers[..last].join(", ")} and {numbers[last]}")
+  }
+}

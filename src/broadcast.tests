@@ -85,3 +85,18 @@ test "the press says how the victim answered, and suggests a motive only if ther
   expect gossip_after(8, 4, [deal, Deal { ..deal, partner: :elvany }])
     == "Brisland hit back with 4. Ardovia had sold more than it owned."
 }
+
+test "each country is shown with its own song, buzz and capital" (seed: Int, player: Country) {
+  var season = Season.new(seed, 1)
+  rows = programme(season, player).lines()[3..]
+  for turn, jury in copy season.contest.order {
+    song = season.lineup.song_of(jury)
+    expect [jury.title, song.title, song.style].all(cell => rows[turn].contains(cell))
+    expect rows[turn].count("*") == song.buzz
+    season.announce(Ballot.new(jury))
+    expect announcement(season, player).contains("This is {jury.capital} calling.")
+  }
+
+  expect winners(season, player)
+    .contains(season.lineup.song_of(season.contest.standings()[0]).title)
+}

@@ -88,6 +88,41 @@ test "a line that's refused says why, and costs nothing" {
   }
 }
 
+test "the prompt says what can be done next" {
+  cases: List<(List<Text>, Text)> = [
+    ([], "offer COUNTRY GIVE GET (4 meetings left), accept COUNTRY, or done"),
+    (
+      List.filled(3, "offer b 8 12"),
+      "offer COUNTRY GIVE GET (1 meeting left), accept COUNTRY, or done",
+    ),
+    (List.filled(4, "offer b 8 12"), "accept COUNTRY, or done"),
+    (["done"], "Press Enter to call Calmora, or skip"),
+    (["done", "", "", "", ""], "Press Enter to call Ardovia (you), or skip"),
+    (to_the_draft, "give COUNTRY POINTS, rank COUNTRY..., or announce"),
+    (to_the_draft + ["announce", "", ""], "Press Enter for the results"),
+    (to_the_draft + ["announce", "skip"], "Press Enter for year 2"),
+  ]
+  for (lines, expected) in cases { expect game_after(lines).prompt() == "\n> {expected}\n" }
+}
+
+test "look, season and help show the tables that suit the moment" {
+  headers: List<Text> = ["Buzz", "Trusts you", "Scoreboard", "Draft", "Crowns", "At any time"]
+  cases: List<(List<Text>, Text, List<Text>)> = [
+    ([], "look", ["Buzz", "Trusts you"]),
+    (["done"], "look", ["Scoreboard"]),
+    (to_the_draft, "look", ["Scoreboard", "Draft"]),
+    (to_the_draft + ["announce", "skip"], "look", ["Scoreboard", "Crowns"]),
+    (to_the_draft, "season", ["Crowns"]),
+    (to_the_draft, "help", ["At any time"]),
+    (to_the_draft, "?", ["At any time"]),
+  ]
+  for (lines, line, expected) in cases {
+    var game = game_after(lines)
+    shown = game.respond(line)
+    expect headers.filter(header => shown.contains(header)) == expected
+  }
+}
+
 test "the player's edits are what its jury announces" {
   game = game_after(to_the_draft + ["rank h g f e d c", "give b 12", "look", "announce"])
   expect game.season.contest.ballots.last()?.ranking()

@@ -64,6 +64,15 @@ test "only a close competitor is a threat" (seed: Int) {
   }
 }
 
+test "how much a jury fears a competitor depends on its own ambition" (seed: Int) {
+  (season, deal) = at_call(seed, 5, 4, 0, 12)
+  jury = deal.giver
+  for singer in jury.others() {
+    closeness = max(14 - (forecast(season, jury) - forecast(season, singer)).abs(), 0)
+    expect threat(season, jury, singer) == closeness * season.temperament_of(jury).ambition
+  }
+}
+
 test "a jury marks a close competitor down, and never up" {
   var marked_down = 0
   for seed in 0..20 {

@@ -29,6 +29,18 @@ test "each line is answered as it arrives, and the end of the input quits" with 
   })
 }
 
+test "with no options it's five years as Ardovia, from a new seed that can be replayed"
+    with scenarios {
+  with_tool(() => {
+    played = run_command("")
+    expect played.stdout.contains("You lead Ardovia's delegation")
+    expect played.stdout.contains("=== Year 1 of 5 ===")
+    seed = played.stdout.lines()[0].trim_prefix("AND OUR TOP MARKS (seed ").trim_suffix(")")
+    expect run_command("--seed {seed}") == played
+    expect run_command("") != played
+  })
+}
+
 test "a bad option is refused" with scenarios {
   with_tool(() => {
     expect run_command(each("--years 0", "--country narnia", "--seed x")).exit_code == 2
