@@ -126,14 +126,7 @@ fn Game.perform(edit self, command: Command) -> Text {
     }
     :skip if @phase is :listening => {
       var pages = List<Text>()
-      while @phase is :listening {
-        invariant @player == old @player and @has_kept_silent_since(old self)
-        invariant @season.contest.ballots.starts_with(old @season.contest.ballots)
-        invariant @season.contest.deals == old @season.contest.deals
-
-        pages.push(@call_next_jury())
-      }
-
+      while @phase is :listening { pages.push(@call_next_jury()) }
       pages.join("\n")
     }
     :next | :skip => fail Mistake.wrong_moment

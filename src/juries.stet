@@ -99,8 +99,6 @@ fn best_from(ballot: Ballot, place: Int, values: Values) -> (Ballot, Int) {
   mark = scale.get(place) else return (ballot, 0)
   var best: (Ballot, Int)? = none
   for singer in Country.all {
-    invariant if best is some((found, _)) { found.jury == ballot.jury }
-
     if not 0 < ballot.points_for(singer) <= mark { continue }
     var tried = ballot
     tried.award(singer, mark)

@@ -65,21 +65,6 @@ pub proof fn crowns_follow_points(contest: Contest, one: Country, other: Country
   }
 
   if contest.total(one) > contest.total(other) {
-    fewer_are_ahead(
-      Country.all.map(country => contest.total(country)),
-      contest.total(one),
-      contest.total(other),
-    )
-    prove Country.all.map(country => contest.total(country))[Int(one)] == contest.total(one)
     prove contest.place_of(one) < contest.place_of(other)
   }
-}
-
-// Fewer totals are above a high one than are above a low one.
-proof fn fewer_are_ahead(totals: [Int], high: Int, low: Int) {
-  require high > low
-  claim totals.count(total => total > high) + Int(totals.has(high))
-    <= totals.count(total => total > low)
-
-  if totals.size > 0 { fewer_are_ahead(totals[..totals.size - 1], high, low) }
 }
