@@ -6,6 +6,9 @@
 - **Is it a betrayal to hit back?** If your partner has already broken the deal, and you break your
   half too, your promise is still marked broken, since the points contradict it. But it's called
   payback, and only that partner holds it against you.
+- **What does "all else equal" hold fixed?** Here it's the season so far, and every promise that I'd
+  have broken anyway. Trading one broken promise for another isn't covered. If I pay a cheat in full
+  and betray someone else, the cheat trusts me more than if I'd paid it back.
 
 ## Rules that must always hold
 1. Each jury gives every point value exactly once, and none to itself.
@@ -23,8 +26,8 @@
 - A ballot with no betrayal gains 12 with each partner who was paid, and mends up to 10 with those
   who had no deal, as far as 50.
 - A rival whose trust in you is under 25 deals only if you speak before it.
-- Rivals each seek one partner before your meetings, and one more after them. You see who has met,
-  but learn the terms only as the juries speak.
+- Rivals each seek one partner before your meetings, and one more after them. You see who met in
+  the first round, but learn the terms, and the second round's deals, only as the juries speak.
 - An offer stands until the show starts, or until you propose other terms to that rival. Proposing
   its own terms accepts it. A proposal that's turned down still uses a meeting.
 - Only a sly rival promises more than it owns, by one promise at most, and only when the new
@@ -32,4 +35,6 @@
 - Your first draft keeps as many of your promises as it can, dropping those to cheats first.
 - Two countries are allies if each gave the other 8 or more on average over the last three contests
   (two in the second year). A bloc's members are all allies, and a country is shown in its strongest.
+- Payback counts as neither a promise kept nor a betrayal in the season's table. A player with no
+  betrayals finishes "with clean hands" if it made any promise, even one that ended as payback.
 - The end of the input quits the game, with exit code 0. Nothing is saved.

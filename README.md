@@ -32,20 +32,43 @@ speaks, expect it to hit back.
 
 ## What's proved, and what's tested
 Proved:
-- Every ballot, yours or a rival's, gives each point value exactly once and none to its own country.
-- A promise is judged broken exactly when its jury has announced fewer points than it promised. It's
-  excused as payback exactly when the partner spoke earlier and broke the other half.
-- When a jury betrays anyone, nobody's trust in it rises, whatever other promises it kept.
-- Under the rule that revises trust, breaking more promises never gives a higher level, and nor does
-  starting from a lower one. Under the rule that weighs an offer, less trust never turns a refusal
-  into a deal.
-- Juries speak once each in the drawn order, each total rises by just what's announced, and a
-  contest's deals can't change once a jury has spoken.
-- A command that the game can't carry out changes nothing.
+- **Ballots.** Every ballot, yours or a rival's, gives each point value exactly once and none to its
+  own country.
+- **Promises.** A promise is judged broken exactly when its jury has announced fewer points than it
+  promised. It's excused as payback exactly when the partner spoke earlier and broke the other half.
+- **The show.** Each total starts at 0 and rises by just what's announced. Within a year no points
+  are taken back, no deal is dropped, and none is added once a jury has spoken.
+- **Trust.** When a jury betrays anyone, everyone's trust in it falls, unless it's 0 already. An
+  announcement changes no trust in any other country, and dealing or a new year changes none at all.
+- **All else equal.** Take two seasons that differ only in one jury's ballot, where the second breaks
+  every promise that the first does. Once that jury has spoken, nobody trusts it more in the second.
+  For later years, the proof is only of the rule that revises trust: from a lower level, the same or
+  worse conduct never leads to a higher one. It doesn't follow two seasons whose deals then differ.
+- **Bargaining.** When a rival decides whether terms are acceptable, the only trust that counts is
+  its own in that partner, and less of it never turns a refusal into a deal. It refuses for distrust
+  exactly when it would pay first and that trust is under 25. That the green room passes on its
+  decision is only tested.
+- **Your name.** You get a deal only by `offer`, on those terms, or by `accept`, on the terms of that
+  rival's one offer. Your jury speaks only on `announce`, which reads out your draft as it stands,
+  and no other command changes the trust in you. Reading a line as a command is only tested.
+- **Mistakes.** A line that can't be read or carried out changes nothing, and nor does `look`,
+  `season` or `help`.
+- **Crowns.** They're earned when the last jury has spoken, in the amounts above. More points in a
+  contest earn more crowns, and level points earn the same. A country is first in the season exactly
+  when none has more crowns. That the last lines name it is only tested.
+
+The proofs are about calls that return. That the game never crashes is only tested.
 
 Checked as it runs: that the drawn order has each country once, that a jury speaks only on its turn,
-and that two countries have at most one deal a year.
+and that a deal is made before the show, by two countries that have none. Given those checks, it's
+proved that juries speak once each in the drawn order, and that two countries have one deal at most.
 
-Only tested: that the printed text says what was judged (an independent reader audits whole seasons),
-that you're held only to your own deals and draft, how rivals bargain and vote, the crowns, the
-blocs, and the balance between honest play and cheating.
+Only tested:
+- What's printed. An independent reader takes whole seasons of text, and works out from the
+  announcements what the verdicts, scoreboards, drafts, trust in you, season tables, blocs and last
+  lines should say. It also checks the green room's speaking order, and both halves of your deals.
+- The amounts by which trust changes, and that each of a jury's promises gets a printed verdict.
+- How rivals choose partners, counter and vote, and that only the sly oversell.
+- Which promises your first draft keeps, and what `give` and `rank` do to it.
+- That the order is drawn fairly, and again each year.
+- The balance between honest play and cheating.
