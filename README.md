@@ -37,13 +37,14 @@ Proved:
 - **Promises.** A promise is judged broken exactly when its jury has announced fewer points than it
   promised. It's excused as payback exactly when the partner spoke earlier and broke the other half.
 - **The show.** Each total starts at 0 and rises by just what's announced. Within a year no points
-  are taken back, no deal is dropped, and none is added once a jury has spoken.
+  are taken back, and no deal is dropped.
 - **Trust.** When a jury betrays anyone, everyone's trust in it falls, unless it's 0 already. An
   announcement changes no trust in any other country, and dealing or a new year changes none at all.
-- **All else equal.** Take two seasons that differ only in one jury's ballot, where the second breaks
-  every promise that the first does. Once that jury has spoken, nobody trusts it more in the second.
-  For later years, the proof is only of the rule that revises trust: from a lower level, the same or
-  worse conduct never leads to a higher one. It doesn't follow two seasons whose deals then differ.
+- **All else equal.** Take two seasons that differ only in one jury's ballot, where the second
+  breaks every promise that the first does. Once that jury has spoken, nobody trusts it more in the
+  second. For later years, the proof is only of the rule that revises trust: from a lower level, the
+  same or worse conduct never leads to a higher one. It doesn't follow two seasons whose deals then
+  differ.
 - **Bargaining.** When a rival decides whether terms are acceptable, the only trust that counts is
   its own in that partner, and less of it never turns a refusal into a deal. It refuses for distrust
   exactly when it would pay first and that trust is under 25. That the green room passes on its
@@ -61,7 +62,8 @@ The proofs are about calls that return. That the game never crashes is only test
 
 Checked as it runs: that the drawn order has each country once, that a jury speaks only on its turn,
 and that a deal is made before the show, by two countries that have none. Given those checks, it's
-proved that juries speak once each in the drawn order, and that two countries have one deal at most.
+proved that juries speak once each in the drawn order, that two countries have one deal at most, and
+that no deal is added once a jury has spoken.
 
 Only tested:
 - What's printed. An independent reader takes whole seasons of text, and works out from the
