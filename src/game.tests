@@ -231,3 +231,28 @@ test "the memoirs give each rival's true temperament" (seed: Int) {
     }
   }
 }
+
+test "a rival's refusal of a known cheat fits the terminal" {
+  var game = start(6, 2, :ardovia).0
+  for line in ["offer b 12 8", "done", "skip", "give b 1", "announce", "skip", ""] {
+    _ = game.respond(line)
+  }
+
+  reply = game.respond("offer b 12 8").lines()[0]
+  expect reply.contains("Not with your record.")
+  expect reply.size <= 80
+}
+
+test "a season that all eight share names them all, and fits the terminal" {
+  // Each jury ranks the others around a ring, so every country gets every mark once.
+  var season = Season.new(1, 1)
+  for jury in copy season.contest.order {
+    var ballot = Ballot.new(jury)
+    ballot.put_first(List.filled_by(7, step => Country.all[(Int(jury) + 1 + step) % 8]))
+    season.announce(ballot)
+  }
+
+  finale = Game { player: :ardovia, season, phase: :over }.finale()
+  expect finale.replace("\n", " ").contains("The season goes to {name_list(Country.all)}.")
+  expect finale.lines().filter(line => line.size > 80) == []
+}
