@@ -317,8 +317,15 @@ fn check_scoreboard(rows: [List<Text>], speeches: [Speech]) {
   }
 }
 
+// Returns the lines that wouldn't fit an 80-column terminal.
+pub fn too_wide(text: Str) -> List<Text> {
+  text.lines().filter(line => line.char_count() > 80).map(line => Text(line))
+}
+
 // Audits the text of a season that was played to its end.
 pub fn check(transcript: Str, player: Str, year_count: Int) {
+  expect too_wide(transcript) == []
+
   years = transcript.split_text("=== Year")
     .list()
     .chunks_by(year => words_of(year)[0])

@@ -1,3 +1,5 @@
+import ./audit
+
 const uneven = Deal { giver: :ardovia, partner: :calmora, gives: 12, gets: 8 }
 
 test "deals and offers say who gives what, and overselling is pointed out" {
@@ -45,6 +47,10 @@ test "a reply gives the rival's reason, and a counteroffer says who gives what" 
   expect reply(:calmora, :refused(:distrusted)).contains("Not with your record.")
   expect reply(:calmora, :countered(:too_little, uneven))
     == "Calmora: \"That isn't worth our while. Say your 12 for our 8?\"\n"
+}
+
+test "any reply fits the terminal" (rival: Country, answer: Answer) {
+  expect audit.too_wide(reply(rival, answer)) == []
 }
 
 test "the help gives the marks and the crowns that the game uses" {

@@ -1,3 +1,5 @@
+import random
+import ./audit
 import ./fixtures { giving, skip_to }
 
 // Ardovia keeps its word to Brisland, which pockets the points and gives 1 back.
@@ -106,4 +108,42 @@ test "each country is shown with its own song, buzz and capital" (seed: Int, pla
 
   expect winners(season, player)
     .contains(season.lineup.song_of(season.contest.standings()[0]).title)
+}
+
+// Plays a contest in which each member of the circle gives its top marks to the others, in order.
+fn circle_voting(circle: [Country]) -> Contest {
+  var contest = Contest.new(Country.all)
+  for jury in Country.all {
+    var ballot = Ballot.new(jury)
+    if circle.has(jury) { ballot.put_first(circle.filter(member => member != jury)) }
+    contest.announce(ballot)
+  }
+
+  contest
+}
+
+test "a bloc of any size fits the terminal" (seed: Int, player: Country) {
+  // Six is the most who can give one another 8 on average.
+  var rng = random.new(seed)
+  circle = rng.sample(Country.all, each(2..=6))
+  report = voting_blocs([circle_voting(circle), circle_voting(circle.reversed())], player)
+  expect audit.too_wide(report) == []
+  if circle.size == 6 {
+    expect circle.all(member => report.lines()[1].contains(member.title))
+  }
+}
+
+test "the press fits the terminal, whoever cheats whom" (
+  deal: Deal,
+  marks: [ballots.Mark; 8],
+  player: Country,
+) {
+  var contest = Contest.new(Country.all)
+  contest.agree(deal)
+  for jury in Country.all {
+    receiver = if jury == deal.partner { deal.giver } else { deal.partner }
+    contest.announce(giving(jury, receiver, marks[Int(jury)]))
+  }
+
+  expect audit.too_wide(betrayals(contest, player) + scoreboard(contest, player)) == []
 }

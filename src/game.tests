@@ -88,6 +88,10 @@ test "a line that's refused says why, and costs nothing" {
   }
 }
 
+test "every reason for refusing a line fits the terminal" {
+  expect audit.too_wide(each(Mistake.all).message) == []
+}
+
 test "the prompt says what can be done next" {
   cases: List<(List<Text>, Text)> = [
     ([], "offer COUNTRY GIVE GET (4 meetings left), accept COUNTRY, or done"),
