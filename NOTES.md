@@ -37,4 +37,5 @@
   (two in the second year). A bloc's members are all allies, and a country is shown in its strongest.
 - Payback counts as neither a promise kept nor a betrayal in the season's table. A player with no
   betrayals finishes "with clean hands" if it made any promise, even one that ended as payback.
+- What the game prints fits an 80-column terminal.
 - The end of the input quits the game, with exit code 0. Nothing is saved.

@@ -69,6 +69,7 @@ Only tested:
 - What's printed. An independent reader takes whole seasons of text, and works out from the
   announcements what the verdicts, scoreboards, drafts, trust in you, season tables, blocs and last
   lines should say. It also checks the green room's speaking order, and both halves of your deals.
+- That the lines fit 80 columns.
 - The amounts by which trust changes, and that each of a jury's promises gets a printed verdict.
 - How rivals choose partners, counter and vote, and that only the sly oversell.
 - Which promises your first draft keeps, and what `give` and `rank` do to it.

@@ -161,7 +161,7 @@ fn check_blocs(report: Str, history: History) {
   recent = history.last_items(3)
   expect report.contains("over the last {recent.size} years")
   var placed = List<Text>()
-  for line in lines_with(report, "points a vote") {
+  for line in lines_with(report.replace(",\n", ","), "points a vote") {
     members = line.filter(word => names.has(word))
     expect members.size >= 2 and not members.any(member => placed.has(member))
     expect line[0] == ["Duet", "Trio", "Chorus"][min(members.size - 2, 2)]

@@ -87,7 +87,7 @@ pub fn reply(rival: Country, answer: Answer) -> Text {
 }
 
 table excuse(reason: Refusal) -> Str {
-  :distrusted => "Pay first, and take your word for the rest? Not with your record."
+  :distrusted => "Pay you first? Not with your record."
   :sold_out   => "Those points are spoken for."
   :too_little => "That isn't worth our while."
 }

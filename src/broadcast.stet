@@ -1,6 +1,7 @@
 // What the viewers see of a contest: the songs, each jury's points, the scoreboard and the
 // scandals.
 import unicode
+import unicode/wrapping
 import ./ballots { Ballot, scale }
 import ./blocs
 import ./contests { Contest }
@@ -31,6 +32,11 @@ pub fn name_list(countries: [Country]) -> Text {
   titles = countries.map(country => country.title)
   if titles.size < 2 { return titles.join("") }
   "{titles[..titles.size - 1].join(", ")} and {titles[titles.size - 1]}"
+}
+
+// Breaks a sentence into lines that fit an 80-column terminal.
+pub fn wrapped(sentence: Str) -> Text {
+  wrapping.at_spaces(sentence, 80.0, word => F64(word.char_count())).join("\n")
 }
 
 // Lays out a table. `layout` has an l or an r for how each column is aligned.
@@ -184,7 +190,8 @@ pub fn voting_blocs(recent: [Contest], player: Country) -> Text {
 
     average = F64(bloc.points) / F64(size * (size - 1) * recent.size)
     names = bloc.members.map(member => label(member, player)).join(" + ")
-    text += "  {act}: {names}, trading {average.to_fixed(1)} points a vote\n"
+    gap = if size > 3 { "\n    " } else { " " }  // A chorus's names fill the line.
+    text += "  {act}: {names},{gap}trading {average.to_fixed(1)} points a vote\n"
   }
 
   text

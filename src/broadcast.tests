@@ -60,7 +60,8 @@ test "a bloc is shown with the average that its members trade" {
   contest.announce(Ballot.new(:halveth))
   expect voting_blocs([contest, contest], :ardovia) == """
     Voting blocs, over the last 2 years
-      Chorus: Ardovia (you) + Brisland + Calmora + Drevnia, trading 10.0 points a vote
+      Chorus: Ardovia (you) + Brisland + Calmora + Drevnia,
+        trading 10.0 points a vote
 
     """
 }

@@ -2,7 +2,7 @@
 import ./ballots { Ballot }
 import ./bargaining
 import ./briefings
-import ./broadcast { label, name_list, ordinal }
+import ./broadcast { label, name_list, ordinal, wrapped }
 import ./commands { Command, Mistake }
 import ./countries { Country }
 import ./deals { Deal }
@@ -251,7 +251,6 @@ fn Game.finale(self) -> Text {
     Record { betrayals, .. } => "with {betrayals.with_noun("betrayal", "betrayals")} to your name"
   }
 
-  text
-    + "\nThe season goes to {name_list(champions)}.\n"
-    + "You finish {ordinal(@season.place_of(@player))}, {name}.\n"
+  verdict = wrapped("The season goes to {name_list(champions)}.")
+  text + "\n{verdict}\nYou finish {ordinal(@season.place_of(@player))}, {name}.\n"
 }
