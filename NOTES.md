@@ -34,7 +34,8 @@
   partner speaks before it.
 - Your first draft keeps as many of your promises as it can, dropping those to cheats first.
 - Two countries are allies if each gave the other 8 or more on average over the last three contests
-  (two in the second year). A bloc's members are all allies, and a country is shown in its strongest.
+  (two in the second year). A bloc's members are all allies. Blocs are chosen by the most points
+  traded, and a country is in one at most, so it may be shown without its closest ally, or in none.
 - Payback counts as neither a promise kept nor a betrayal in the season's table. A player with no
   betrayals finishes "with clean hands" if it made any promise, even one that ended as payback.
 - What the game prints fits an 80-column terminal.

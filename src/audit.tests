@@ -160,7 +160,9 @@ fn check_blocs(report: Str, history: History) {
 
   recent = history.last_items(3)
   expect report.contains("over the last {recent.size} years")
-  var placed = List<Text>()
+
+  // Each member of a bloc, with all that its bloc's members gave one another.
+  var placed = Map<Text, Int>()
   for line in lines_with(report.replace(",\n", ","), "points a vote") {
     members = line.filter(word => names.has(word))
     expect members.size >= 2 and not members.any(member => placed.has(member))
@@ -172,13 +174,15 @@ fn check_blocs(report: Str, history: History) {
     traded = members.sum(jury => members.sum(receiver => points_over(recent, jury, receiver)))
     votes = members.size * (members.size - 1) * recent.size
     expect line.has((F64(traded) / F64(votes)).to_fixed(1))
-    placed.extend(members)
+    for member in members { placed[member] = traded }
   }
 
-  // No two allies are both left out.
-  loners = names.filter(name => not placed.has(name))
-  for one in loners {
-    expect not loners.any(other => are_allies(one, other, recent))
+  // Of any two allies, one is in a bloc that's at least as strong as the two of them would be.
+  for one in names {
+    for other in names.filter(name => are_allies(one, name, recent)) {
+      traded = points_over(recent, one, other) + points_over(recent, other, one)
+      expect [one, other].any(ally => placed.get(ally) is some(strength) and strength >= traded)
+    }
   }
 
   expect report.contains("No voting bloc") == placed.is_empty()

@@ -38,3 +38,12 @@ test "a country with two allies who aren't allied joins the closer one" {
   chain = contest_with([[:brisland], [:calmora, :ardovia], [:brisland]])
   expect find([chain, chain]) == [Bloc { members: [:brisland, :calmora], points: 48 }]
 }
+
+test "a country whose closest ally is taken joins the next closest" {
+  chain =
+    contest_with([[:brisland], [:ardovia, :calmora], [:brisland, :drevnia], [:elvany, :calmora]])
+  expect find([chain, chain]) == [
+    Bloc { members: [:ardovia, :brisland], points: 48 },
+    Bloc { members: [:calmora, :drevnia], points: 40 },
+  ]
+}
