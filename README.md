@@ -49,9 +49,10 @@ Proved:
   its own in that partner, and less of it never turns a refusal into a deal. It refuses for distrust
   exactly when it would pay first and that trust is under 25. That the green room passes on its
   decision is only tested.
-- **Your name.** You get a deal only by `offer`, on those terms, or by `accept`, on the terms of that
-  rival's one offer. Your jury speaks only on `announce`, which reads out your draft as it stands,
-  and no other command changes the trust in you. Reading a line as a command is only tested.
+- **Your name.** You start with no deals. You get one only by `offer`, on those terms, or by
+  `accept`, on the terms of that rival's one offer. Your jury speaks only on `announce`, which reads
+  out your draft as it stands, and no other command changes the trust in you. A line does just what
+  its command does. Reading a line as a command is only tested.
 - **Mistakes.** A line that can't be read or carried out changes nothing, and nor does `look`,
   `season` or `help`.
 - **Crowns.** They're earned when the last jury has spoken, in the amounts above. More points in a

@@ -29,6 +29,16 @@ pub type Game {
 
 // Returns a new game, and its opening lines.
 pub fn start(seed: Int, years: Years, player: Country) -> (Game, Text) {
+  // The player starts with no deals, and nobody has spoken or formed an opinion.
+  claim result.0.player == player and result.0.season.contest.ballots.is_empty()
+  claim every deal in result.0.season.contest.deals {
+    deal.giver != player and deal.partner != player
+  }
+
+  claim every holder: Country, subject: Country {
+    result.0.season.trust.level(holder, subject) == 50
+  }
+
   var game = Game { player, season: Season.new(seed, years), phase: :interval }
   welcome = "AND OUR TOP MARKS (seed {seed})\n\nYou lead {player.title}'s delegation.\n"
   text = welcome + briefings.introduction + "\n" + game.open_year()
@@ -40,8 +50,20 @@ pub fn Game.respond(edit self, line: Str) -> Text {
   claim if commands.parse(line) fails { identical(self, old self) }
   claim if Game.perform failed _ { identical(self, old self) }
 
+  // Any other line does just what its command does, so the claims of `perform` cover all of it.
+  claim if commands.parse(line) returns command and after(old self, command) returns expected {
+    identical(self, expected)
+  }
+
   reply = @perform(commands.parse(line)) catch mistake { "{mistake.message}\n" }
   reply + @prompt()
+}
+
+// Returns the game as this command leaves it, for the claim of `respond`.
+fn after(game: Game, command: Command) -> Game {
+  var next = copy game
+  _ = next.perform(command) catch _ { "" }
+  next
 }
 
 fn Game.prompt(self) -> Text {
@@ -75,7 +97,7 @@ fn Game.perform(edit self, command: Command) -> Text {
   // accepted.
   claim every deal in @season.contest.deals {
     (deal.giver != @player and deal.partner != @player)
-      or (old @season.contest.deals).has(deal)
+      or (@season.year == old @season.year and (old @season.contest.deals).has(deal))
       or (deal.giver == @player and (old self).consents(command, deal))
   }
 
@@ -149,7 +171,8 @@ spec fn Game.consents(self, command: Command, deal: Deal) -> Bool {
 // same.
 spec fn Game.has_kept_silent_since(self, earlier: Game) -> Bool {
   (every ballot in @season.contest.ballots {
-    ballot.jury != @player or earlier.season.contest.ballots.has(ballot)
+    ballot.jury != @player
+      or (@season.year == earlier.season.year and earlier.season.contest.ballots.has(ballot))
   })
     and every holder: Country {
       @season.trust.level(holder, @player) == earlier.season.trust.level(holder, @player)
