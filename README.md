@@ -47,8 +47,9 @@ Proved:
   differ.
 - **Bargaining.** When a rival decides whether terms are acceptable, the only trust that counts is
   its own in that partner, and less of it never turns a refusal into a deal. It refuses for distrust
-  exactly when it would pay first and that trust is under 25. That the green room passes on its
-  decision is only tested.
+  exactly when it would pay first and that trust is under 25, and then it opens with no offer
+  either. The green room passes on its decision about any new terms, and a counteroffer is one that
+  it would agree to at that moment.
 - **Your name.** You start with no deals. You get one only by `offer`, on those terms, or by
   `accept`, on the terms of that rival's one offer. Your jury speaks only on `announce`, which reads
   out your draft as it stands, and no other command changes the trust in you. A line does just what
@@ -72,7 +73,8 @@ Only tested:
   lines should say. It also checks the green room's speaking order, and both halves of your deals.
 - That the lines fit 80 columns.
 - The amounts by which trust changes, and that each of a jury's promises gets a printed verdict.
-- How rivals choose partners, counter and vote, and that only the sly oversell.
+- How rivals choose partners, pick among counteroffers and vote, that they deal at all, and that
+  only the sly oversell.
 - Which promises your first draft keeps, and what `give` and `rank` do to it.
 - That the order is drawn fairly, and again each year.
 - The balance between honest play and cheating.

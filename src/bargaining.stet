@@ -112,6 +112,7 @@ fn worth(season: Season, deal: Deal) -> Int {
 // Lists all the terms that a rival would agree to with this partner.
 fn acceptable_deals(season: Season, giver: Country, partner: Country) -> List<Deal> {
   claim every deal in result { deal.giver == giver and deal.partner == partner }
+  claim every deal in result { refusal(season, deal) is none }
 
   top_marks
     .flat_map(gives => top_marks.map(gets => Deal { giver, partner, gives, gets }))
@@ -121,7 +122,9 @@ fn acceptable_deals(season: Season, giver: Country, partner: Country) -> List<De
 // Returns the terms nearest to a refused deal that its giver would agree to.
 pub fn counteroffer(season: Season, refused: Deal) -> Deal? {
   claim if result is some(deal) {
-    deal.giver == refused.giver and deal.partner == refused.partner
+    deal.giver == refused.giver
+      and deal.partner == refused.partner
+      and refusal(season, deal) is none
   }
 
   try acceptable_deals(season, refused.giver, refused.partner).min_by(deal => {
@@ -132,6 +135,7 @@ pub fn counteroffer(season: Season, refused: Deal) -> Deal? {
 // Returns the terms that are best for whichever side gains less, if there are any that suit both.
 fn fair_deal(season: Season, rival: Country, partner: Country) -> Deal? {
   claim if result is some(deal) { deal.giver == rival and deal.partner == partner }
+  claim if result is some(deal) { refusal(season, deal) is none }
 
   if season.contest.deal_between(rival, partner) is not none { return none }
   try acceptable_deals(season, rival, partner)
@@ -141,6 +145,7 @@ fn fair_deal(season: Season, rival: Country, partner: Country) -> Deal? {
 
 fn best_approach(season: Season, rival: Country, partners: [Country]) -> Deal? {
   claim if result is some(deal) { deal.giver == rival and partners.has(deal.partner) }
+  claim if result is some(deal) { refusal(season, deal) is none }
 
   try partners
     .filter(partner => partner != rival)
@@ -154,6 +159,13 @@ pub fn open_dealing(edit season: Season, player: Country) -> List<Deal> {
   claim season.has_only_dealt_since(old season)
   claim season.contest.adds_no_deal_for(player, old season.contest)
   claim every offer in result { offer.giver == player }
+
+  // No offer comes from a rival that would pay first, and trusts the player under 25.
+  claim every offer in result {
+    not season.contest.speaks_before(offer.partner, player)
+      or season.trust.level(offer.partner, player) >= 25
+  }
+
   claim every at, offer in result {
     every earlier in result[..at] { earlier.partner != offer.partner }
   }

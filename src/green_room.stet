@@ -43,6 +43,17 @@ pub fn GreenRoom.propose(edit self, edit season: Season, deal: Deal) -> Answer {
     season.contest.deals == old season.contest.deals + if result == :agreed { [deal] } else { [] }
   }
 
+  // The rival's own judgment decides on new terms, and it counters only with terms that it'd take.
+  claim if succeeds and not (old @offers).has(deal) {
+    objection = bargaining.refusal(old season, deal.flipped())
+    match result {
+      :agreed => objection is none
+      :refused(reason) => objection == reason
+      :countered(reason, counter) =>
+        objection == reason and bargaining.refusal(old season, counter.flipped()) is none
+    }
+  }
+
   // It uses a meeting, even if it's turned down, unless those terms were on the table.
   claim if succeeds {
     @meetings_left == old @meetings_left - Int(not (old @offers).has(deal))
