@@ -63,6 +63,8 @@ pub fn Trust.level(self, holder: Country, subject: Country) -> Level {
 }
 
 pub fn Trust.hear(edit self, jury: Country, conduct: Conduct) {
+  // The jury has spoken. A promise that's still pending would pass for a quiet year.
+  proved require every outcome in conduct { outcome != :pending }
   claim every holder: Country {
     @level(holder, jury) == revised((old self).level(holder, jury), holder, conduct)
   }
