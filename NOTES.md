@@ -30,6 +30,7 @@
   the first round, but learn the terms, and the second round's deals, only as the juries speak.
 - An offer stands until the show starts, or until you propose other terms to that rival. Proposing
   its own terms accepts it. A proposal that's turned down still uses a meeting.
+- Two loyal, three shrewd and three sly temperaments are dealt, and the one that you get is unused.
 - Only a sly rival promises more than it owns, by one promise at most, and only when the new
   partner speaks before it.
 - Your first draft keeps as many of your promises as it can, dropping those to cheats first.

@@ -112,3 +112,9 @@ test "any country may have any temperament" {
   (country, temperament) = (each(Country.all), each(Temperament.all))
   expect List.filled_by(40, seed => Season.new(seed, 1).temperament_of(country)).has(temperament)
 }
+
+test "two delegations are loyal, three are shrewd and three are sly" (seed: Int) {
+  season = Season.new(seed, 1)
+  dealt = Country.all.map(country => season.temperament_of(country))
+  expect Temperament.all.map(temperament => dealt.count(other => other == temperament)) == [2, 3, 3]
+}
