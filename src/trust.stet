@@ -34,8 +34,9 @@ pub fn revised(level: Level, holder: Country, conduct: Conduct) -> Level {
   (level + change).clamp(0, 100)
 }
 
-// All else equal, breaking more promises never leaves anyone trusting you more. As this also covers
-// a lower level and the same conduct, no later year can turn the loss into a gain.
+// All else equal, breaking more promises never leaves anyone trusting you more. It also covers a
+// lower level and the same conduct, so a later year can't turn the loss into a gain unless its
+// deals, or what becomes of them, differ too.
 pub proof fn betrayal_never_pays(
   holder: Country,
   level: Level,
