@@ -17,8 +17,8 @@
   does it take my offer, which I honor. To rule that out, a betrayal would have to cap later trust.
 - **Should a rival always take better terms than its own offer?** Here it judges new terms afresh,
   and minds the deals that I've made since. So it can turn them down, and I lose its offer too. In
-  seed 19, accept H, D, E and B, and make `offer f 12 8`. Calmora still offers 12 for 12, but refuses
-  `offer c 12 10`. The alternative is to agree to any terms that are as good as a standing offer.
+  seed 19, accept H, D, E and B, and make `offer f 12 8`. Calmora still offers 12 for 12, but
+  refuses `offer c 12 10`. The alternative is to agree to any terms as good as a standing offer.
 - **Should I see the rivals' second round of dealing before I vote?** Here I see who met in the
   first round, and learn the terms, and the second round's deals, only as the juries speak. The
   alternative is to list who has met when the show starts.

@@ -24,6 +24,10 @@ pub fn GreenRoom.open(edit season: Season, player: Country) -> GreenRoom {
   claim season.has_only_dealt_since(old season)
   claim season.contest.adds_no_deal_for(player, old season.contest)
   claim result.is_for(player) and result.meetings_left == 4
+  claim every offer in result.offers {
+    not season.contest.speaks_before(offer.partner, player)
+      or season.trust.level(offer.partner, player) >= 25
+  }
 
   GreenRoom {
     offers: bargaining.open_dealing(edit season, player),
