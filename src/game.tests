@@ -260,3 +260,56 @@ test "a season that all eight share names them all, and fits the terminal" {
   expect finale.replace("\n", " ").contains("The season goes to {name_list(Country.all)}.")
   expect finale.lines().filter(line => line.size > 80) == []
 }
+
+// Returns the reply to the last of these lines, in Ardovia's first year.
+fn last_reply(seed: Int, lines: [Text]) -> Text {
+  var game = start(seed, 5, :ardovia).0
+  var reply = ""
+  for line in lines { reply = game.respond(line) }
+  reply
+}
+
+// In seed 19, Calmora still offers 12 for 12 after these lines.
+const four_deals: List<Text> = ["accept h", "accept d", "accept e", "accept b"]
+
+test "a rival takes better terms than its offer, however many deals the player has made since" {
+  expect last_reply(19, four_deals + ["offer c 12 10"]) == """
+    Calmora: "We have a deal. We never spoke."
+
+    Deal with Brisland: you give 12, they give 10.
+    Deal with Calmora: you give 12, they give 10.
+    Deal with Drevnia: you give 12, they give 10.
+    Deal with Elvany: you give 12, they give 10.
+    Deal with Halveth: you give 12, they give 10.
+    You've sold more than you own, and must break 4 promises.
+
+    > offer COUNTRY GIVE GET (3 meetings left), accept COUNTRY, or done
+
+    """
+}
+
+test "a rival takes better terms than its counteroffer" {
+  lines: List<Text> = ["offer f 10 12", "accept c", "accept h", "accept g", "offer f 12 10"]
+  expect last_reply(3, lines[..4]).contains("Offer from Fjorden: you give 10, they give 10.")
+  expect last_reply(3, lines) == """
+    Fjorden: "We have a deal. We never spoke."
+
+    Deal with Calmora: you give 12, they give 10.
+    Deal with Fjorden: you give 12, they give 10.
+    Deal with Galuria: you give 12, they give 10.
+    Deal with Halveth: you give 12, they give 10.
+    You've sold more than you own, and must break 3 promises.
+
+    > offer COUNTRY GIVE GET (2 meetings left), accept COUNTRY, or done
+
+    """
+}
+
+test "better terms need a meeting, and with none left the rival's offer stands" {
+  lines =
+    four_deals + ["offer f 8 12", "offer f 8 12", "offer g 8 12", "offer g 8 12", "offer c 12 10"]
+  expect last_reply(19, lines)
+    == "There's no time for another meeting.\n\n> accept COUNTRY, or done\n"
+  expect last_reply(19, lines + [each("accept c", "offer c 12 12")])
+    .contains("Deal with Calmora: you give 12, they give 12.")
+}
