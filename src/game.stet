@@ -19,8 +19,8 @@ pub type Game {
   pub readonly season: Season,
   pub readonly phase: Phase,
 }
-  // The offers on the table are to the player.
-  claim if @phase is :dealing(room) { room.is_for(@player) }
+  // The offers on the table are to the player, from rivals that have no deal with it yet.
+  claim if @phase is :dealing(room) { room.is_for(@player) and room.is_open_in(@season.contest) }
   // The draft is the player's own, and the show is waiting for it.
   claim if @phase is :voting(draft) {
     draft.jury == @player and @season.contest.next_jury() == @player
@@ -101,6 +101,14 @@ fn Game.perform(edit self, command: Command) -> Text {
       or (deal.giver == @player and (old self).consents(command, deal))
   }
 
+  // While there's a meeting left, terms that are as good for a rival as its offer become a deal.
+  claim if command is :offer(partner, gives, gets)
+      and old @phase is :dealing(room)
+      and room.meetings_left > 0
+      and room.is_met_by(partner, gives, gets) {
+    succeeds and @season.contest.deals.has(Deal { giver: @player, partner, gives, gets })
+  }
+
   // The player's jury speaks only on `announce`, and then reads out the draft as it stands.
   claim command == :announce or @has_kept_silent_since(old self)
   claim if command == :announce {
@@ -118,11 +126,13 @@ fn Game.perform(edit self, command: Command) -> Text {
     :offer(partner, gives, gets) => {
       var room = @room_for([partner])
       answer = room.propose(edit @season, Deal { giver: @player, partner, gives, gets })
+      @phase = :dealing(room)
       briefings.reply(partner, answer) + @show_room(room)
     }
     :accept(partner) => {
       var room = @room_for([partner])
       room.accept(edit @season, partner)
+      @phase = :dealing(room)
       briefings.reply(partner, :agreed) + @show_room(room)
     }
     :done => {
@@ -186,10 +196,7 @@ fn Game.room_for(self, partners: [Country]) -> GreenRoom {
   room
 }
 
-fn Game.show_room(edit self, room: GreenRoom) -> Text {
-  proved require room.is_for(@player)
-
-  @phase = :dealing(room)
+fn Game.show_room(self, room: GreenRoom) -> Text {
   "\n" + briefings.open_business(@season.contest, room, @player)
 }
 
@@ -208,6 +215,8 @@ fn Game.show_draft(edit self, ballot: Ballot) -> Text {
 }
 
 fn Game.open_year(edit self) -> Text {
+  proved require @season.contest.deals.is_empty()
+
   @phase = :dealing(GreenRoom.open(edit @season, @player))
   @view()
 }

@@ -1,6 +1,7 @@
 // The player's side of the dealing: the offers on the table, and the meetings that are left.
 import ./bargaining { Refusal }
 import ./commands { Mistake }
+import ./contests { Contest }
 import ./countries { Country }
 import ./deals { Deal }
 import ./seasons { Season }
@@ -20,10 +21,25 @@ pub spec fn GreenRoom.is_for(self, player: Country) -> Bool {
   every offer in @offers { offer.giver == player }
 }
 
+// Says that no offer is between two countries that already have a deal.
+pub spec fn GreenRoom.is_open_in(self, contest: Contest) -> Bool {
+  every offer in @offers {
+    every deal in contest.deals { not deal.joins(offer.giver, offer.partner) }
+  }
+}
+
+// Says that this rival has an offer on the table, and that these terms are at least as good for it.
+pub spec fn GreenRoom.is_met_by(self, partner: Country, gives: Int, gets: Int) -> Bool {
+  any offer in @offers {
+    offer.partner == partner and offer.gives <= gives and gets <= offer.gets
+  }
+}
+
 pub fn GreenRoom.open(edit season: Season, player: Country) -> GreenRoom {
   claim season.has_only_dealt_since(old season)
   claim season.contest.adds_no_deal_for(player, old season.contest)
   claim result.is_for(player) and result.meetings_left == 4
+  claim if (old season.contest.deals).is_empty() { result.is_open_in(season.contest) }
   claim every offer in result.offers {
     not season.contest.speaks_before(offer.partner, player)
       or season.trust.level(offer.partner, player) >= 25
@@ -38,13 +54,19 @@ pub fn GreenRoom.open(edit season: Season, player: Country) -> GreenRoom {
 // Spends a meeting on putting the player's terms to a rival. A counteroffer goes on the table, in
 // place of any earlier offer of theirs.
 pub fn GreenRoom.propose(edit self, edit season: Season, deal: Deal) -> Answer {
-  proved require @is_for(deal.giver)
-  claim @is_for(deal.giver) and season.has_only_dealt_since(old season)
+  proved require @is_for(deal.giver) and @is_open_in(season.contest)
+  claim @is_for(deal.giver) and @is_open_in(season.contest)
+  claim season.has_only_dealt_since(old season)
   claim if fails { identical(self, old self) and identical(season, old season) }
 
   // The player is bound just when the rival agrees, and then to the very terms that were proposed.
   claim if succeeds {
     season.contest.deals == old season.contest.deals + if result == :agreed { [deal] } else { [] }
+  }
+
+  // While there's a meeting left, no rival refuses terms that are as good for it as its own offer.
+  claim if old @meetings_left > 0 and (old self).is_met_by(deal.partner, deal.gives, deal.gets) {
+    succeeds and result == :agreed
   }
 
   // The rival's own judgment decides on new terms, and it counters only with terms that it'd take.
@@ -103,7 +125,7 @@ pub fn GreenRoom.accept(edit self, edit season: Season, partner: Country) {
     }
   }
 
-  claim every offer in @offers { (old @offers).has(offer) }
+  claim every offer in @offers { (old @offers).has(offer) and offer.partner != partner }
   claim every offer in old @offers { offer.partner == partner or @offers.has(offer) }
 
   at = @offers.find_where(offer => offer.partner == partner) else fail Mistake.no_offer
