@@ -1,10 +1,7 @@
 # Notes
 
 ## Open questions about the spec
-- **Should a rival always take better terms than its own offer?** Here it judges new terms afresh,
-  and minds the deals that I've made since. So it can turn them down, and I lose its offer too. In
-  seed 19, accept H, D, E and B, and make `offer f 12 8`. Calmora still offers 12 for 12, but
-  refuses `offer c 12 10`. The alternative is to agree to any terms as good as a standing offer.
+None.
 
 ## Rules that must always hold
 1. Each jury gives every point value exactly once, and none to itself.
@@ -17,6 +14,8 @@
 5. Nobody makes a promise or announces points in my name, and a line that I mistype costs me nothing.
 6. When I vote, every deal between two rivals has been shown, by a verdict or in the table of those
    still to speak, and that table shows no deal that wasn't made.
+7. While I have a meeting left, no rival refuses terms that are at least as good for it as its offer
+   on the table.
 
 ## Other rules
 - The speaking order is drawn by lot each year, before any dealing.
@@ -32,8 +31,11 @@
 - Rivals each seek one partner before your meetings, and one more after them. They open only with
   terms that a rival in your place would take, so one that has cheated you is less likely to call.
 - A rival that you've cheated nearly always hits back, but may still pay if it loves your song.
-- An offer stands until the show starts, or until you propose other terms to that rival. Proposing
-  its own terms accepts it. A proposal that's turned down still uses a meeting.
+- An offer or a counteroffer stands until the show starts, or until you spend a meeting on that
+  rival. Proposing its own terms accepts it, for no meeting.
+- Terms in which you give at least as much as a rival's offer says, and ask no more, are agreed as
+  you typed them. Better terms use a meeting, so with none left there's no time, and the offer
+  stands. Any other proposal is judged afresh, and uses a meeting even if it's turned down.
 - Two loyal, three shrewd and three sly temperaments are dealt, and the one that you get is unused.
 - Only a sly rival promises more than it owns, by one promise at most, and only when the new
   partner speaks before it.

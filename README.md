@@ -48,8 +48,9 @@ Proved:
 - **Bargaining.** When a rival decides whether terms are acceptable, the only trust that counts is
   its own in that partner, and less of it never turns a refusal into a deal. It refuses for distrust
   exactly when it would pay first and that trust is under 25, and then it opens with no offer
-  either. The green room passes on its decision about any new terms, and a counteroffer is one that
-  it would agree to at that moment.
+  either. While you have a meeting left, terms that are at least as good for it as its offer on the
+  table become a deal. The green room passes on its decision about any other terms, and a
+  counteroffer is one that it would agree to at that moment.
 - **Your name.** You start with no deals. You get one only by `offer`, on those terms, or by
   `accept`, on the terms of that rival's one offer. Your jury speaks only on `announce`, which reads
   out your draft as it stands, and no other command changes the trust in you. A line does just what

@@ -313,3 +313,31 @@ test "better terms need a meeting, and with none left the rival's offer stands" 
   expect last_reply(19, lines + [each("accept c", "offer c 12 12")])
     .contains("Deal with Calmora: you give 12, they give 12.")
 }
+
+test "a rival takes any terms as good as its offer, and they don't make it oversell" (
+  seed: Int,
+  player: Country,
+  accepts: List<Country>,
+  haggled_with: [Country; 3],
+) {
+  var before = start(seed, 2, player).0
+  for rival in haggled_with { _ = before.respond("offer {rival.name} 8 12") }
+  for rival in accepts { _ = before.respond("accept {rival.name}") }
+  :dealing(room) = before.phase else panic("the show hasn't started")
+  for offer in room.offers {
+    for gives in deals.top_marks.filter(mark => mark >= offer.gives) {
+      for gets in deals.top_marks.filter(mark => mark <= offer.gets) {
+        (rival, deal) = (offer.partner, Deal { ..offer, gives, gets })
+        var game = copy before
+        _ = game.respond("offer {rival.name} {gives} {gets}")
+        expect game.season.contest.deal_between(player, rival) == deal
+        expect game.phase is :dealing(later)
+          and later.meetings_left == room.meetings_left - Int(deal != offer)
+
+        _ = game.respond("done")
+        expect deals.oversold_count(game.season.contest.deals_of(rival))
+          <= Int(game.season.temperament_of(rival) == :sly)
+      }
+    }
+  }
+}

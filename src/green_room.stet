@@ -69,8 +69,8 @@ pub fn GreenRoom.propose(edit self, edit season: Season, deal: Deal) -> Answer {
     succeeds and result == :agreed
   }
 
-  // The rival's own judgment decides on new terms, and it counters only with terms that it'd take.
-  claim if succeeds and not (old @offers).has(deal) {
+  // Its own judgment decides on any other terms, and it counters only with terms that it'd take.
+  claim if succeeds and not (old self).is_met_by(deal.partner, deal.gives, deal.gets) {
     objection = bargaining.refusal(old season, deal.flipped())
     match result {
       :agreed => objection is none
@@ -100,9 +100,16 @@ pub fn GreenRoom.propose(edit self, edit season: Season, deal: Deal) -> Answer {
 
   if @meetings_left == 0 { fail Mistake.no_meetings }
 
+  // A rival stands by its offer, so it doesn't weigh better terms afresh.
+  is_better = @offers.any(offer => {
+    offer.partner == deal.partner and deal.gives >= offer.gives and deal.gets <= offer.gets
+  })
+
+  objection = if is_better { none } else { bargaining.refusal(season, deal.flipped()) }
+
   @meetings_left -= 1
   @offers.retain(offer => offer.partner != deal.partner)
-  reason = bargaining.refusal(season, deal.flipped()) else {
+  reason = objection else {
     season.agree(deal)
     return :agreed
   }
