@@ -26,6 +26,9 @@ rival trusts you. A country's initial is enough to name it.
 Each jury gives 12, 10, 8, 6, 4, 2 and 1 points, and deals are for 8, 10 or 12. You may promise more
 than you own. Places earn 10, 7, 5, 4, 3, 2, 1 and 0 crowns, and the most crowns wins the season.
 
+When your jury is called, a table above your draft shows the juries that are still to speak, and
+the rivals that each has a deal with.
+
 Each rival is secretly loyal, shrewd or sly. It's likelier to cheat if it already has your points,
 if you're close to it on the scoreboard, or if there's no next year. If you cheat it before it
 speaks, expect it to hit back.
@@ -71,7 +74,8 @@ that no deal is added once a jury has spoken.
 Only tested:
 - What's printed. An independent reader takes whole seasons of text, and works out from the
   announcements what the verdicts, scoreboards, drafts, trust in you, season tables, blocs and last
-  lines should say. It also checks the green room's speaking order, and both halves of your deals.
+  lines should say. It also checks the green room's speaking order, both halves of your deals, the
+  table of those still to speak, and that every deal between rivals is shown before you vote.
 - That the lines fit 80 columns.
 - The amounts by which trust changes, and that each of a jury's promises gets a printed verdict.
 - How rivals choose partners, pick among counteroffers and vote, that they deal at all, and that

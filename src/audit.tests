@@ -275,6 +275,33 @@ fn check_own_deals(year: Str, speeches: [Speech], player: Str) {
   expect Set.of(lines_with(year, "Deal with ").map(line => line.join(" "))) == Set.of(held_to)
 }
 
+// The tables that come before the draft show the deals of the juries still to speak, and no others.
+fn check_still_to_speak(year: Str, speeches: [Speech], player: Str) {
+  turn = speeches.find_where(speech => speech.jury == player) else panic("the player never spoke")
+  expected = speeches[turn + 1..].map(speech => {
+    [speech.jury] + names.filter(name => name != player and speech.promise_to(name) is not none)
+  })
+
+  paragraphs = year.split_text("\n\n").list()
+  for at, paragraph in paragraphs {
+    if not paragraph.starts_with("Still to speak") { continue }
+    rows = paragraph.lines()[1..].map(line => words_of(line).filter(word => word != "and"))
+    expect rows == expected and not rows.is_empty()
+    expect paragraphs[at + 1].starts_with("Draft")
+  }
+
+  // By the first draft, every deal between two rivals has been shown, by a verdict or in a row.
+  so_far = year.cut_text("\nDraft").0
+  (heard, (_, table)) = (speeches_in(so_far), so_far.cut_text("Still to speak"))
+  rows = (table else "").lines().map(line => words_of(line))
+  for speech in speeches.filter(speech => speech.jury != player) {
+    for (_, partner, _) in speech.verdicts.filter(verdict => verdict.1 != player) {
+      expect heard.any(other => other.jury == speech.jury and other.promise_to(partner) is not none)
+        or rows.any(row => row[0] == speech.jury and row.has(partner))
+    }
+  }
+}
+
 // The last draft that the player saw is what was announced, and it foretold the totals and
 // verdicts.
 fn check_draft(year: Str, speeches: [Speech], player: Str) {
@@ -349,6 +376,7 @@ pub fn check(transcript: Str, player: Str, year_count: Int) {
     check_results(year, speeches)
     check_green_room(last_table(year, "Trusts you")[..7], speeches, player, history)
     check_own_deals(year, speeches, player)
+    check_still_to_speak(year, speeches, player)
     check_draft(year, speeches, player)
 
     history.push(speeches)

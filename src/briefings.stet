@@ -41,7 +41,6 @@ pub const help: Str = """
 pub fn delegations(season: Season, player: Country) -> Text {
   contest = season.contest
   rows = contest.order.filter(country => country != player).map(rival => {
-    partners = contest.deals_of(rival).map(deal => deal.partner)
     record = season.record_of(rival)
     row: List<Text> = [
       rival.title,
@@ -49,12 +48,17 @@ pub fn delegations(season: Season, player: Country) -> Text {
       "{season.trust.level(rival, player)}%",
       "{record.kept}",
       "{record.betrayals}",
-      name_list(partners.filter(partner => partner != player)),
+      name_list(seen_with(contest, rival, player)),
     ]
     row
   })
 
   columns("llrrrl", ["Green room", "Speaks", "Trusts you", "Kept", "Betrayed", "Seen with"], rows)
+}
+
+// Lists a rival's partners alphabetically, apart from the player.
+fn seen_with(contest: Contest, rival: Country, player: Country) -> List<Country> {
+  contest.deals_of(rival).map(deal => deal.partner).filter(partner => partner != player)
 }
 
 pub fn open_business(contest: Contest, room: GreenRoom, player: Country) -> Text {
@@ -90,6 +94,16 @@ table excuse(reason: Refusal) -> Str {
   :distrusted => "Pay you first? Not with your record."
   :sold_out   => "Those points are spoken for."
   :too_little => "That isn't worth our while."
+}
+
+// Shows whom the juries after the player's have dealt with, or none if the player speaks last.
+pub fn still_to_speak(contest: Contest, player: Country) -> Text? {
+  rows = contest.order[contest.turn_of(player) + 1..].map(jury => {
+    row: List<Text> = [jury.title, name_list(seen_with(contest, jury, player))]
+    row
+  })
+
+  if rows.is_empty() { none } else { columns("", ["Still to speak", "Seen with"], rows) }
 }
 
 // Shows a draft ballot, and what announcing it would do.

@@ -40,6 +40,15 @@ test "the green room shows who has met, but not who has met the player" {
     """
 }
 
+test "a jury that has dealt with everyone still fits the terminal" (seed: Int) {
+  var season = Season.new(seed, 1)
+  [player, .., last] = season.contest.order
+  for partner in last.others() { season.agree(Deal { ..uneven, giver: last, partner }) }
+  table = still_to_speak(season.contest, player) else panic("the player speaks first")
+  expect table.ends_with("{name_list(last.others().filter(other => other != player))}\n")
+  expect audit.too_wide(table) == []
+}
+
 test "a reply gives the rival's reason, and a counteroffer says who gives what" {
   expect reply(:calmora, :agreed) == "Calmora: \"We have a deal. We never spoke.\"\n"
   expect reply(:calmora, :refused(:sold_out))

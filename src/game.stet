@@ -253,9 +253,13 @@ fn Game.view(self) -> Text {
       briefings.open_business(contest, room, @player),
     ].join("\n")
     :listening => broadcast.scoreboard(contest, @player)
-    :voting(ballot) if contest.ballots.is_empty() => briefings.draft(contest, ballot)
-    :voting(ballot) =>
-      broadcast.scoreboard(contest, @player) + "\n" + briefings.draft(contest, ballot)
+    :voting(ballot) => {
+      var tables = List<Text>()
+      if not contest.ballots.is_empty() { tables.push(broadcast.scoreboard(contest, @player)) }
+      if briefings.still_to_speak(contest, @player) is some(waiting) { tables.push(waiting) }
+      tables.push(briefings.draft(contest, ballot))
+      tables.join("\n")
+    }
     :interval | :over => [
       broadcast.winners(@season, @player),
       broadcast.scoreboard(contest, @player),

@@ -110,11 +110,15 @@ test "the prompt says what can be done next" {
 }
 
 test "look, season and help show the tables that suit the moment" {
-  headers: List<Text> = ["Buzz", "Trusts you", "Scoreboard", "Draft", "Crowns", "At any time"]
+  headers: List<Text> = [
+    "Buzz", "Trusts you", "Scoreboard", "Still to speak", "Draft", "Crowns", "At any time",
+  ]
   cases: List<(List<Text>, Text, List<Text>)> = [
     ([], "look", ["Buzz", "Trusts you"]),
     (["done"], "look", ["Scoreboard"]),
-    (to_the_draft, "look", ["Scoreboard", "Draft"]),
+    (to_the_draft, "look", ["Scoreboard", "Still to speak", "Draft"]),
+    (to_the_draft, each("give b 12", "rank b"), ["Draft"]),
+    (to_the_draft + ["announce"], "look", ["Scoreboard"]),
     (to_the_draft + ["announce", "skip"], "look", ["Scoreboard", "Crowns"]),
     (to_the_draft, "season", ["Crowns"]),
     (to_the_draft, "help", ["At any time"]),
@@ -262,8 +266,8 @@ test "a season that all eight share names them all, and fits the terminal" {
 }
 
 // Returns the reply to the last of these lines, in Ardovia's first year.
-fn last_reply(seed: Int, lines: [Text]) -> Text {
-  var game = start(seed, 5, :ardovia).0
+fn last_reply(seed: Int, lines: [Text], years: Years = 5) -> Text {
+  var game = start(seed, years, :ardovia).0
   var reply = ""
   for line in lines { reply = game.respond(line) }
   reply
@@ -339,5 +343,44 @@ test "a rival takes any terms as good as its offer, and they don't make it overs
           <= Int(game.season.temperament_of(rival) == :sly)
       }
     }
+  }
+}
+
+test "the juries still to speak are shown above the draft, on the call and on look" {
+  lines: List<Text> = ["accept e", "done", "skip"]
+  expect last_reply(5, lines + each(List<Text>(), ["give b 12", "look"]), years: 1).contains("""
+    (+ is a promise kept, and ! is a promise broken)
+
+    Still to speak  Seen with
+    Brisland        Calmora and Galuria
+    Halveth         Calmora
+    Drevnia         Elvany and Fjorden
+
+    Draft  To
+    """)
+}
+
+test "a player who speaks first sees every rival's partners, but not itself" {
+  expect last_reply(30, ["accept c", "done"], years: 1).contains("""
+    "Port Amsel, may we have your points, please?"
+
+    Still to speak  Seen with
+    Fjorden         Elvany
+    Galuria         Elvany
+    Drevnia         Brisland and Halveth
+    Brisland        Drevnia and Halveth
+    Elvany          Fjorden and Galuria
+    Halveth         Brisland and Drevnia
+    Calmora
+
+    Draft  To
+    """)
+}
+
+test "a player who speaks last gets no table, and no extra line" {
+  var game = start(1, 1, :elvany).0
+  _ = game.respond("done")
+  for line in ["skip", "look"] {
+    expect game.respond(line).contains("! is a promise broken)\n\nDraft  To")
   }
 }
