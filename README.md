@@ -54,6 +54,9 @@ Proved:
   either. While you have a meeting left, terms that are at least as good for it as its offer on the
   table become a deal. The green room passes on its decision about any other terms, and a
   counteroffer is one that it would agree to at that moment.
+- **Who's still to speak.** When your jury is called, the juries picked for the table are exactly
+  the rivals that haven't spoken. The partners picked for a rival, there and in the green room, are
+  exactly the other rivals that it has a deal with. Printing them, and their order, is only tested.
 - **Your name.** You start with no deals. You get one only by `offer`, on those terms, or by
   `accept`, on the terms of that rival's one offer. Your jury speaks only on `announce`, which reads
   out your draft as it stands, and no other command changes the trust in you. A line does just what

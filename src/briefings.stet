@@ -58,6 +58,12 @@ pub fn delegations(season: Season, player: Country) -> Text {
 
 // Lists a rival's partners alphabetically, apart from the player.
 fn seen_with(contest: Contest, rival: Country, player: Country) -> List<Country> {
+  // No deal with another rival is hidden, and none is invented.
+  claim every other: Country {
+    result.has(other)
+      == (other != player and any deal in contest.deals { deal.joins(rival, other) })
+  }
+
   contest.deals_of(rival).map(deal => deal.partner).filter(partner => partner != player)
 }
 
@@ -98,7 +104,7 @@ table excuse(reason: Refusal) -> Str {
 
 // Shows whom the juries after the player's have dealt with, or none if the player speaks last.
 pub fn still_to_speak(contest: Contest, player: Country) -> Text? {
-  rows = contest.order[contest.turn_of(player) + 1..].map(jury => {
+  rows = contest.juries_after(player).map(jury => {
     row: List<Text> = [jury.title, name_list(seen_with(contest, jury, player))]
     row
   })

@@ -48,8 +48,35 @@ pub fn Contest.speaks_before(self, jury: Country, other: Country) -> Bool {
 
 pub fn Contest.next_jury(self) -> Country? { try @order.get(@ballots.size) }
 
+// Lists the juries that speak after this one, in order.
+pub fn Contest.juries_after(self, jury: Country) -> [Country] {
+  // When this jury is called, they're all the others that haven't spoken.
+  claim if @next_jury() == jury {
+    every other: Country {
+      result.has(other) == (other != jury and every ballot in @ballots { ballot.jury != other })
+    }
+  }
+
+  prove every other: Country { @order[@turn_of(other)] == other }
+  prove every other: Country {
+    @order[@turn_of(jury) + 1..].has(other) == (@turn_of(other) > @turn_of(jury))
+  }
+
+  prove every other: Country {
+    (@turn_of(other) >= @ballots.size) == every ballot in @ballots { ballot.jury != other }
+  }
+
+  @order[@turn_of(jury) + 1..]
+}
+
 // Returns a country's deals, each with that country as the giver.
 pub fn Contest.deals_of(self, country: Country) -> List<Deal> {
+  claim every partner: Country {
+    (any deal in result { deal.partner == partner })
+      == (@deal_between(country, partner) is not none)
+  }
+
+  prove every partner: Country { partner == country or country.others().has(partner) }
   country.others().filter_map(partner => @deal_between(country, partner))
 }
 
