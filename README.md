@@ -7,11 +7,11 @@ voting blocs that form.
 
     stet build
     tmp/main                                      # five years as Ardovia
-    tmp/main --country elvany --years 8 --seed 11
+    tmp/main --country Elvany --years 8 --seed 11
 
 ## Playing
 Each year starts in the green room, where you see the songs, the speaking order and how far each
-rival trusts you. A country's initial is enough to name it.
+rival trusts you. A country's initial is enough to name it, in play or for `--country`.
 
 | When | Type | To |
 |-|-|-|

@@ -20,6 +20,17 @@ pub fn find_country(word: Str) -> Country? {
   try Country.all.first_where(country => country.name.starts_with(start))
 }
 
+pub Country is Shown {
+  fn text(self) -> Text { @name }
+}
+
+// The command line names a country just as the player does in play.
+pub Country is FromText {
+  misfit = "has to be one of {Country.all.map(country => country.name).join(", ")}"
+
+  fn read(text: Str) -> Country? { find_country(text) }
+}
+
 pub fn Country.others(self) -> List<Country> { Country.all.filter(other => other != self) }
 
 test "a country is found by its initial or its name" {

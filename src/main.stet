@@ -7,12 +7,14 @@ import ./seasons { Years }
 
 // And Our Top Marks: trade votes at a song contest, and decide which promises to keep.
 data Options {
-  country: Country = :ardovia,  // the delegation that you lead
-  years: Years = 5,             // how many contests to play
-  seed: Int?,                   // replay the season that has this number
+  // the delegation that you lead: any beginning, in any case, of one of
+  // ardovia, brisland, calmora, drevnia, elvany, fjorden, galuria, halveth
+  country: Country = :ardovia,
+  years: Years = 5,  // how many contests to play
+  seed: Int?,        // replay the season that has this number
 }
 
-Options is cli.Cli { country as "--country" }
+Options is cli.Cli { country as "--country NAME" }
 
 fn play(options: Options) {
   seed = options.seed else Random.below(1_000_000)

@@ -46,3 +46,29 @@ test "a bad option is refused" with scenarios {
     expect run_command(each("--years 0", "--country narnia", "--seed x")).exit_code == 2
   })
 }
+
+test "--country takes a name or any beginning of it, in any case" with scenarios {
+  with_tool(() => {
+    for country in Country.all {
+      expected = run_command("--seed 1 --country {country.name}")
+      expect expected.exit_code == 0 and expected.stdout.contains("You lead {country.title}'s")
+      for word in [country.title[..], country.name[..1], country.title[..3].upper_ascii()] {
+        expect run_command("--seed 1 --country {word}") == expected
+      }
+    }
+  })
+}
+
+const country_list = "ardovia, brisland, calmora, drevnia, elvany, fjorden, galuria, halveth"
+
+test "--country refuses any other word, and lists the countries, as the help does" with scenarios {
+  with_tool(() => {
+    for word in ["Ardovian", "", "lvany", "e,", "z"] {
+      refused = run_command("--seed 1 --country={word}")
+      expect refused.exit_code == 2 and refused.stdout == ""
+      expect refused.stderr.contains("--country has to be one of {country_list}")
+    }
+
+    expect run_command("--help").stdout.contains(country_list)
+  })
+}
