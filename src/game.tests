@@ -377,6 +377,15 @@ test "a player who speaks first sees every rival's partners, but not itself" {
     """)
 }
 
+test "a player who speaks last but one gets a table of one row" {
+  var game = start(1, 1, :halveth).0
+  _ = game.respond("done")
+  for line in ["skip", "look"] {
+    expect game.respond(line)
+      .contains("\n\nStill to speak  Seen with\nElvany          Brisland and Calmora\n\nDraft  To")
+  }
+}
+
 test "a player who speaks last gets no table, and no extra line" {
   var game = start(1, 1, :elvany).0
   _ = game.respond("done")
