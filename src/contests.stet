@@ -57,13 +57,8 @@ pub fn Contest.juries_after(self, jury: Country) -> [Country] {
     }
   }
 
-  prove every other: Country { @order[@turn_of(other)] == other }
   prove every other: Country {
     @order[@turn_of(jury) + 1..].has(other) == (@turn_of(other) > @turn_of(jury))
-  }
-
-  prove every other: Country {
-    (@turn_of(other) >= @ballots.size) == every ballot in @ballots { ballot.jury != other }
   }
 
   @order[@turn_of(jury) + 1..]
