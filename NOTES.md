@@ -12,10 +12,14 @@ None.
    deals and their outcomes are the same, so a cheat can earn trust back.
 4. Juries speak once each, in the drawn order, and the scoreboard adds up just what they announced.
 5. Nobody makes a promise or announces points in my name, and a line that I mistype costs me nothing.
+   A favor that I owe is my own promise, since I asked for the loan.
 6. When I vote, every deal between two rivals has been shown, by a verdict or in the table of those
    still to speak, and that table shows no deal that wasn't made.
 7. While I have a meeting left, no rival refuses terms that are at least as good for it as its offer
-   on the table.
+   on the table. A loan never counts as such terms.
+8. A favor comes only from a kept loan that I asked for. Unless its lender betrays the debtor first,
+   it falls due exactly once, for the points promised, before the season ends.
+9. The receiver of a loan or favor is never judged on a promise that it didn't make.
 
 ## Other rules
 - The speaking order is drawn by lot each year, before any dealing.
@@ -27,7 +31,7 @@ None.
   Payback costs 10 with its target.
 - A ballot with no betrayal gains 12 with each partner who was paid, and mends up to 10 with those
   who had no deal, as far as 50.
-- A rival whose trust in you is under 25 deals only if you speak before it.
+- A rival whose trust in you is under 25 swaps points only if you speak before it.
 - Rivals each seek one partner before your meetings, and one more after them. They open only with
   terms that a rival in your place would take, so one that has cheated you is less likely to call.
 - A rival that you've cheated nearly always hits back, but may still pay if it loves your song.
@@ -36,6 +40,25 @@ None.
 - Terms in which you give at least as much as a rival's offer says, and ask no more, are agreed as
   you typed them. Better terms use a meeting, so with none left there's no time, and the offer
   stands. Any other proposal is judged afresh, and uses a meeting even if it's turned down.
+- `lend` and `borrow` spend a meeting and end that rival's offer, even if they're refused, and get
+  no counteroffer. After the mistakes that `offer` has for words, moment and country, these come in
+  order: the last year, a deal that you already have, a favor owed between you, and no meeting left.
+- A rival takes your loan just when its buzz is higher than yours. It lends unless, in this order,
+  it trusts you under 50, it would oversell (even if it's sly), or its buzz isn't lower than yours.
+  Rivals make no loans among themselves.
+- A kept loan leaves its receiver owing the points promised, even if more were given. That favor
+  falls due in the first later year when the lender's song has three stars or more, or else in the
+  last year. It becomes the debtor's promise before any dealing, and is over once that jury speaks.
+- Until a favor is due, the pair can make ordinary deals. A lender that betrays its debtor loses the
+  favor, and one that only pays back doesn't.
+- A loan or a due favor is the pair's one deal for the year, and bargaining rivals count it as a
+  deal of both. A rival with a due favor still seeks a partner in each round.
+- A loan or a favor holds one promise, which counts like any other. Breaking it is always a
+  betrayal, and a rival weighs it like a promise to a partner who has paid. The giver's trust in the
+  receiver moves as if they had no deal.
+- Favors not yet due are listed, alphabetically by rival, above your deals when the green room
+  opens, above your draft when you're called, on `look` in both places, and above the voting blocs.
+  A favor that's earned or lost is reported under the verdict that causes it.
 - Two loyal, three shrewd and three sly temperaments are dealt, and the one that you get is unused.
 - Only a sly rival promises more than it owns, by one promise at most, and only when the new
   partner speaks before it.
