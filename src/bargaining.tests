@@ -1,4 +1,4 @@
-import ./fixtures { year_after_betrayal }
+import ./fixtures { Swap, one_way, year_after_betrayal }
 
 const ordinary = Position {
   pays_first: true,
@@ -31,7 +31,7 @@ test "a known cheat can still deal by paying first" {
   expect objection(generous, Position { ..ordinary, pays_first: false }, 24) is none
 }
 
-test "a counteroffer is one that the rival would agree to" (seed: Int, deal: Deal) {
+test "a counteroffer is one that the rival would agree to" (seed: Int, deal: Swap) {
   season = Season.new(seed, 3)
   if refusal(season, deal) is none { expect counteroffer(season, deal) == deal }
   if counteroffer(season, deal) is some(counter) { expect refusal(season, counter) is none }
@@ -83,7 +83,7 @@ test "a rival weighs who pays first, the year, and its partner's other deals" (s
   expect position_for(season, deal).price_per_point == price_per_point(season, first, second)
 }
 
-test "a sly rival does sell a mark twice, to a buyer who pays first" (seed: Int, deal: Deal) {
+test "a sly rival does sell a mark twice, to a buyer who pays first" (seed: Int, deal: Swap) {
   var season = Season.new(seed, 3)
   first_buyer =
     deal.giver.others().first_where(other => other != deal.partner) else panic("there are seven")
@@ -110,7 +110,7 @@ fn distance(one: Deal, other: Deal) -> Int {
   (one.gives - other.gives).abs() + (one.gets - other.gets).abs()
 }
 
-test "a rival counters whenever it can, with the nearest terms" (seed: Int, refused: Deal) {
+test "a rival counters whenever it can, with the nearest terms" (seed: Int, refused: Swap) {
   season =
     year_after_betrayal(seed, 3, cheat: refused.partner, victim: each(refused.partner.others()))
   acceptable =
@@ -186,5 +186,18 @@ test "a rival settles on the fairest terms, with the partner who's worth most to
     expect min(worth(season, deal), worth(season, deal.flipped()))
       <= min(worth(season, fair), worth(season, fair.flipped()))
     expect chosen is some(best) and worth(season, fair) <= worth(season, best)
+  }
+}
+
+test "a loan counts as a deal of both countries, and uses up only the lender's mark" (seed: Int) {
+  var season = Season.new(seed, 3)
+  [first, lender, borrower, ..] = season.contest.order
+  season.agree(one_way(:loan, lender, borrower, 12))
+  last = season.contest.order[7]
+  for busy in [lender, borrower] {
+    expect position_for(season, Deal { ..steep, giver: first, partner: busy }).partner_deal_count
+      == 1
+    expect position_for(season, Deal { ..steep, giver: busy, partner: last }).is_sold_out
+      == (busy == lender)
   }
 }

@@ -70,7 +70,7 @@ fn seen_with(contest: Contest, rival: Country, player: Country) -> List<Country>
 pub fn open_business(contest: Contest, room: GreenRoom, player: Country) -> Text {
   agreed = contest.deals_of(player)
   var text = ""
-  for deal in agreed { text += "Deal with {terms(deal)}\n" }
+  for deal in agreed { text += "{deal.kind.title} {agreed_terms(deal)}\n" }
   for offer in room.offers { text += "Offer from {terms(offer)}\n" }
   if text.is_empty() { return "You have no deals, and no offers.\n" }
 
@@ -80,6 +80,15 @@ pub fn open_business(contest: Contest, room: GreenRoom, player: Country) -> Text
   }
 
   text
+}
+
+fn agreed_terms(deal: Deal) -> Text {
+  if deal.kind == :swap { return "with {terms(deal)}" }
+  if deal.has_promise() {
+    "to {deal.partner.title}: you give {deal.gives}."
+  } else {
+    "from {deal.partner.title}: they give {deal.gets}."
+  }
 }
 
 fn terms(deal: Deal) -> Text {
@@ -117,7 +126,7 @@ pub fn draft(contest: Contest, ballot: Ballot) -> Text {
   var after = copy contest
   after.announce(ballot)
   rows = ballot.ranking().map(country => {
-    note = after.deal_between(ballot.jury, country).map(deal => promise_note(after, deal)) else ""
+    note = after.promise_to(ballot.jury, country).map(deal => promise_note(after, deal)) else ""
     row: List<Text> = [
       "{ballot.points_for(country)}",
       country.title,
@@ -132,12 +141,16 @@ pub fn draft(contest: Contest, ballot: Ballot) -> Text {
 }
 
 fn promise_note(contest: Contest, deal: Deal) -> Text {
+  proved require deal.has_promise()
+
   effect = match contest.outcome(deal) {
     :kept => "keeps"
     :payback => "payback: breaks"
     :betrayal => "BETRAYAL: breaks"
     :pending => panic("the draft has been announced")
   }
+
+  if deal.kind != :swap { return "{effect} your {deal.gives}; a {deal.kind.name}" }
 
   their_half = match contest.points_given(deal.partner, deal.giver) {
     some(points) => "gave you {points} of {deal.gets}"

@@ -1,4 +1,5 @@
 import ./audit
+import ./fixtures { giving, one_way }
 
 const uneven = Deal { giver: :ardovia, partner: :calmora, gives: 12, gets: 8 }
 
@@ -70,4 +71,38 @@ test "the help gives the marks and the crowns that the game uses" {
     last = numbers.size - 1
     expect help.contains("{numbers[..last].join(", ")} and {numbers[last]}")
   }
+}
+
+test "loans and favors are listed among the deals, and noted in the draft if they're the player's" {
+  var contest = Contest.new(Country.all)
+  contest.agree(one_way(:favor, :halveth, :ardovia, 8))
+  contest.agree(one_way(:loan, :ardovia, :elvany, 12))
+  contest.agree(one_way(:loan, :drevnia, :ardovia, 12))
+  contest.agree(Deal { ..uneven, gives: 8 })
+  contest.agree(one_way(:favor, :ardovia, :brisland, 12))
+  var season = Season.new(1, 2)
+  expect open_business(contest, GreenRoom.open(edit season, :ardovia), :ardovia)
+      .lines()
+      .filter(line => not line.starts_with("Offer"))
+    == [
+      "Favor to Brisland: you give 12.",
+      "Deal with Calmora: you give 8, they give 8.",
+      "Loan from Drevnia: they give 12.",
+      "Loan to Elvany: you give 12.",
+      "Favor from Halveth: they give 8.",
+      "You've sold more than you own, and must break 1 promise.",
+    ]
+
+  expect draft(contest, giving(:ardovia, :elvany, 12)) == """
+    Draft  To        Total then  Your promise
+       12  Elvany            12  keeps your 12; a loan
+       10  Calmora           10  keeps your 8; they still owe you 8
+        8  Drevnia            8
+        6  Brisland           6  BETRAYAL: breaks your 12; a favor
+        4  Fjorden            4
+        2  Galuria            2
+        1  Halveth            1
+    You have 0 points.
+
+    """
 }

@@ -70,7 +70,7 @@ pub fn announcement(season: Season, player: Country) -> Text {
   text += "  \"This is {ballot.jury.capital} calling. {greeting}\"\n"
   text += "  {lower_marks.join(", ")}...\n"
   text += "  \"And our top marks, 12 points, go to {ballot.receiver_of(12).title}!\"\n"
-  for deal in contest.deals_of(ballot.jury) { text += "  {verdict(contest, deal, player)}\n" }
+  for deal in contest.promises_of(ballot.jury) { text += "  {verdict(contest, deal, player)}\n" }
 
   leaders = contest.standings()[..3].map(country => "{country.title} {contest.total(country)}")
   own = "You are {ordinal(contest.place_of(player))} on {contest.total(player)}."
@@ -78,6 +78,8 @@ pub fn announcement(season: Season, player: Country) -> Text {
 }
 
 fn verdict(contest: Contest, deal: Deal, player: Country) -> Text {
+  proved require deal.has_promise()
+
   heading = match contest.outcome(deal) {
     :kept => "Kept"
     :payback => "Broken, as payback"
@@ -111,7 +113,7 @@ pub fn scoreboard(contest: Contest, player: Country) -> Text {
 fn score_cell(contest: Contest, ballot: Ballot, receiver: Country) -> Text {
   if receiver == ballot.jury { return "- " }
   points = ballot.points_for(receiver)
-  deal = contest.deal_between(ballot.jury, receiver) else return "{points} "
+  deal = contest.promise_to(ballot.jury, receiver) else return "{points} "
   if contest.outcome(deal).is_broken { "{points}!" } else { "{points}+" }
 }
 
@@ -128,7 +130,7 @@ pub fn winners(season: Season, player: Country) -> Text {
 // Lists a finished contest's betrayals, in the order that they happened.
 pub fn betrayals(contest: Contest, player: Country) -> Text {
   var text = ""
-  for deal in contest.order.flat_map(jury => contest.deals_of(jury)) {
+  for deal in contest.order.flat_map(jury => contest.promises_of(jury)) {
     if contest.outcome(deal) != :betrayal { continue }
     text += "  {label(deal.giver, player)} {promised_and_given(contest, deal, player)}\n"
     text += "    {gossip(contest, deal)}\n"
@@ -143,13 +145,11 @@ pub fn betrayals(contest: Contest, player: Country) -> Text {
 
 fn gossip(contest: Contest, deal: Deal) -> Text {
   (cheat, victim) = (deal.giver.title, deal.partner.title)
-  received = contest.points_given(deal.partner, deal.giver) else panic("the contest is over")
   given = contest.points_given(deal.giver, deal.partner) else panic("the contest is over")
-  var text = match contest.outcome(deal.flipped()) {
-    :kept if contest.speaks_before(deal.partner, deal.giver) =>
-      "It had already pocketed {received}."
-    :kept => "{victim} still paid up, with {received}."
-    else => "{victim} hit back with {received}."
+  var text = if deal.kind == :swap {
+    other_half(contest, deal)
+  } else {
+    "It was a {deal.kind.name}."
   }
 
   lead = contest.total(deal.giver) - contest.total(deal.partner)
@@ -160,6 +160,20 @@ fn gossip(contest: Contest, deal: Deal) -> Text {
   }
 
   text
+}
+
+// Says what the victim did with its own half of a swap.
+fn other_half(contest: Contest, deal: Deal) -> Text {
+  proved require deal.kind == :swap
+
+  victim = deal.partner.title
+  received = contest.points_given(deal.partner, deal.giver) else panic("the contest is over")
+  match contest.outcome(deal.flipped()) {
+    :kept if contest.speaks_before(deal.partner, deal.giver) =>
+      "It had already pocketed {received}."
+    :kept => "{victim} still paid up, with {received}."
+    else => "{victim} hit back with {received}."
+  }
 }
 
 pub fn season_table(season: Season, player: Country) -> Text {

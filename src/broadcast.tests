@@ -1,6 +1,6 @@
 import random
 import ./audit
-import ./fixtures { giving, skip_to }
+import ./fixtures { giving, one_way, skip_to }
 
 // Ardovia keeps its word to Brisland, which pockets the points and gives 1 back.
 fn after_two_juries() -> Contest {
@@ -147,4 +147,28 @@ test "the press fits the terminal, whoever cheats whom" (
   }
 
   expect audit.too_wide(betrayals(contest, player) + scoreboard(contest, player)) == []
+}
+
+test "a broken loan or favor is marked and reported, and its receiver's points aren't" {
+  (kind, words) = each((deals.Kind.loan, "It was a loan."), (deals.Kind.favor, "It was a favor."))
+  var contest = Contest.new(Country.all)
+  contest.agree(one_way(kind, :ardovia, :brisland, 10))
+  contest.announce(giving(:ardovia, :brisland, 8))
+  contest.announce(giving(:brisland, :ardovia, 10))
+  expect score_cell(contest, contest.ballots[0], :brisland) == "8!"
+  expect score_cell(contest, contest.ballots[1], :ardovia) == "10 "
+  expect betrayals(contest, :elvany) == """
+    Betrayals
+      Ardovia promised Brisland 10, gave 8.
+        {words} Ardovia finished just 2 ahead of Brisland.
+
+    """
+}
+
+test "the receiver of a loan hears no verdict" {
+  var season = Season.new(1, 2)
+  [borrower, lender, ..] = season.contest.order
+  season.agree(one_way(:loan, lender, borrower, 8))
+  season.announce(giving(borrower, lender, each(1, 12)))
+  expect not announcement(season, borrower).contains("promised")
 }

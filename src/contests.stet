@@ -91,6 +91,19 @@ pub fn Contest.deal_between(self, giver: Country, partner: Country) -> Deal? {
   none
 }
 
+// Returns the deals in which a country has promised something, each with it as the giver.
+pub fn Contest.promises_of(self, country: Country) -> List<Deal> {
+  claim every deal in result { deal.has_promise() }
+
+  country.others().filter_map(partner => @promise_to(country, partner))
+}
+
+// Returns their deal, unless the giver has promised nothing in it.
+pub fn Contest.promise_to(self, giver: Country, partner: Country) -> Deal? {
+  deal = try @deal_between(giver, partner)
+  if deal.has_promise() { deal } else { none }
+}
+
 // Says that this country is in no deal that the earlier contest didn't have.
 pub spec fn Contest.adds_no_deal_for(self, country: Country, earlier: Contest) -> Bool {
   every deal in @deals {
@@ -135,6 +148,9 @@ pub fn Contest.points_given(self, jury: Country, receiver: Country) -> Points? {
 
 // Judges the giver's promise.
 pub fn Contest.outcome(self, deal: Deal) -> Outcome {
+  // Nobody is judged on a promise that it didn't make.
+  proved require deal.gives >= 8
+
   // It's marked broken exactly when the giver's jury has announced less than it promised.
   claim result.is_broken == @falls_short(deal)
   claim (result is :betrayal | :payback) == @falls_short(deal)
@@ -145,6 +161,9 @@ pub fn Contest.outcome(self, deal: Deal) -> Outcome {
     == (@falls_short(deal)
       and @falls_short(deal.flipped())
       and @speaks_before(deal.partner, deal.giver))
+
+  // Breaking a loan or a favor is always a betrayal.
+  claim deal.kind == :swap or result != :payback
 
   given = @points_given(deal.giver, deal.partner) else return :pending
   if given >= deal.gives { return :kept }

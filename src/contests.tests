@@ -1,6 +1,6 @@
 import ./ballots { scale }
 import ./deals { top_marks }
-import ./fixtures { giving, skip_to }
+import ./fixtures { giving, one_way, skip_to }
 
 const swap_of_tens = Deal { giver: :ardovia, partner: :brisland, gives: 10, gets: 10 }
 
@@ -49,4 +49,22 @@ test "countries that are level share a place" {
   expect Country.all.map(country => contest.total(country)) == [12, 12, 20, 16, 12, 8, 4, 2]
   expect Country.all.map(country => contest.place_of(country)) == [3, 3, 1, 2, 3, 6, 7, 8]
   expect contest.standings()[..2] == [:calmora, :drevnia]
+}
+
+test "a loan or a favor is a deal of both countries, and a promise of the giver alone" {
+  deal = one_way(each(:loan, :favor), :calmora, :elvany, 10)
+  var contest = Contest.new(Country.all)
+  contest.agree(each(deal, deal.flipped()))
+  expect contest.deals_of(:calmora) == [deal] and contest.promises_of(:calmora) == [deal]
+  expect contest.deals_of(:elvany) == [deal.flipped()] and contest.promises_of(:elvany).is_empty()
+}
+
+test "breaking a loan or a favor is a betrayal, however little its receiver gave first" {
+  deal = one_way(each(:loan, :favor), :brisland, :ardovia, 10)
+  mark = each(scale)
+  var contest = Contest.new(Country.all)
+  contest.agree(deal)
+  contest.announce(giving(:ardovia, :brisland, 1))
+  contest.announce(giving(:brisland, :ardovia, mark))
+  expect contest.outcome(deal) == if mark < 10 { :betrayal } else { :kept }
 }

@@ -1,4 +1,4 @@
-// A deal is two promises, each of at least so many points.
+// A deal is one or two promises, each of at least so many points.
 import ./countries { Country }
 
 // Only the top marks are worth trading.
@@ -6,16 +6,36 @@ pub type TopMark = Int where it is 8 | 10 | 12
 
 pub const top_marks: [TopMark; 3] = [8, 10, 12]
 
+// What one side of a deal has promised, which is 0 if it has made no promise.
+pub type Promised = Int where it is 0 | 8 | 10 | 12
+
+// A swap holds two promises. A loan holds one, and so does the favor that later repays it.
+pub table Kind | title: Str {
+  swap         | "Deal"
+  loan         | "Loan"
+  favor        | "Favor"
+}
+
 // A deal as `giver` sees it. Code that speaks of a deal's promise means the giver's.
-pub data Deal { giver: Country, partner: Country, gives: TopMark, gets: TopMark }
-  where giver != partner
+pub data Deal {
+  giver: Country,
+  partner: Country,
+  gives: Promised,
+  gets: Promised,
+  kind: Kind = :swap,
+}
+  where giver != partner,
+    if kind == :swap { gives > 0 and gets > 0 } else { (gives > 0) != (gets > 0) }
+
+// Only the receiver of a loan or a favor has made none.
+pub fn Deal.has_promise(self) -> Bool { @gives > 0 }
 
 // Returns the same deal as the partner sees it.
 pub fn Deal.flipped(self) -> Deal {
   claim result.giver == @partner and result.gives == @gets
-  claim result.partner == @giver and result.gets == @gives
+  claim result.partner == @giver and result.gets == @gives and result.kind == @kind
 
-  Deal { giver: @partner, partner: @giver, gives: @gets, gets: @gives }
+  Deal { giver: @partner, partner: @giver, gives: @gets, gets: @gives, kind: @kind }
 }
 
 pub spec fn Deal.joins(self, one: Country, other: Country) -> Bool {

@@ -2,8 +2,16 @@
 import ./ballots { Ballot, Mark }
 import ./contests { Contest }
 import ./countries { Country }
-import ./deals { Deal }
+import ./deals { Deal, Kind, TopMark }
 import ./seasons { Season }
+
+// A deal that could be put to a rival by `offer`.
+pub type Swap = Deal where it.kind == :swap
+
+// Returns a deal in which only the giver promises anything.
+pub fn one_way(kind: Kind, giver: Country, partner: Country, gives: TopMark) -> Deal {
+  Deal { giver, partner, gives, gets: 0, kind }
+}
 
 // Returns a ballot that gives this mark to this country.
 pub fn giving(jury: Country, receiver: Country, mark: Mark) -> Ballot {

@@ -2,7 +2,7 @@
 // might get and on each promise that it might keep, and announces the ballot that's worth the most.
 import ./ballots { Ballot, Points, scale }
 import ./countries { Country, country_count }
-import ./deals { Deal }
+import ./deals { Deal, Outcome }
 import ./seasons { Season }
 import ./trust { neutral }
 
@@ -18,7 +18,7 @@ const value_per_point_owed = 25
 pub fn rival_ballot(season: Season, jury: Country) -> Ballot {
   best_ballot(
     jury,
-    season.contest.deals_of(jury),
+    season.contest.promises_of(jury),
     singer => fondness(season, jury, singer) - threat(season, jury, singer),
     deal => value_of_keeping(season, deal),
   )
@@ -29,9 +29,9 @@ pub fn rival_ballot(season: Season, jury: Country) -> Ballot {
 pub fn suggested_ballot(season: Season, jury: Country) -> Ballot {
   best_ballot(
     jury,
-    season.contest.deals_of(jury),
+    season.contest.promises_of(jury),
     singer => season.lineup.liking(jury, singer),
-    deal => if season.contest.outcome(deal.flipped()).is_broken { 900_000 } else { 1_000_000 },
+    deal => if partners_half(season, deal).is_broken { 900_000 } else { 1_000_000 },
   )
 }
 
@@ -54,10 +54,15 @@ fn threat(season: Season, jury: Country, singer: Country) -> Int {
   max(safe_gap - gap, 0) * certainty * season.temperament_of(jury).ambition / 6
 }
 
+// The receiver of a loan or a favor has nothing to pay, so a jury treats it as having paid.
+fn partners_half(season: Season, deal: Deal) -> Outcome {
+  if deal.kind == :swap { season.contest.outcome(deal.flipped()) } else { :kept }
+}
+
 fn value_of_keeping(season: Season, deal: Deal) -> Int {
   temperament = season.temperament_of(deal.giver)
   good_name = temperament.prudence * min(season.years_left(), years_remembered)
-  match season.contest.outcome(deal.flipped()) {
+  match partners_half(season, deal) {
     // A partner who speaks later can still hit back.
     :pending => temperament.conscience + good_name + value_per_point_owed * deal.gets
     :kept => temperament.conscience + good_name

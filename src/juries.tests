@@ -1,5 +1,5 @@
 import ./deals { TopMark, oversold_count }
-import ./fixtures { giving, year_after_betrayal }
+import ./fixtures { giving, one_way, year_after_betrayal }
 
 // Has the juries at these two turns swap 12s, and plays until the first of them is called. The
 // partner gives `received` if it speaks earlier.
@@ -179,4 +179,20 @@ test "with no promises, the player's draft follows its jury's taste" (seed: Int,
   season = Season.new(seed, 1)
   ranking = suggested_ballot(season, player).ranking()
   expect ranking.map(singer => -season.lineup.liking(player, singer)).is_sorted()
+}
+
+test "a jury weighs a loan or a favor like a promise to a partner who has paid" (seed: Int) {
+  (paid, swap) = at_call(seed, each(1, 2, 5), 1, 0, 12)
+  [before, jury, after, ..] = paid.contest.order
+  deal = one_way(each(:loan, :favor), jury, each(before, after), 12)
+  expect value_of_keeping(paid, deal) == value_of_keeping(paid, swap)
+}
+
+test "the player's draft keeps a loan before a promise to a cheat" (seed: Int) {
+  var season = Season.new(seed, 2)
+  [cheat, borrower, player, ..] = season.contest.order
+  season.agree(Deal { giver: player, partner: cheat, gives: 12, gets: 12 })
+  season.agree(one_way(:loan, player, borrower, 12))
+  for jury in [cheat, borrower] { season.announce(giving(jury, player, 1)) }
+  expect suggested_ballot(season, player).receiver_of(12) == borrower
 }

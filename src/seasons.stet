@@ -98,10 +98,17 @@ pub fn Season.announce(edit self, ballot: Ballot) {
 
   // If the jury betrays anyone, everyone trusts it less than before, unless they had no trust left.
   claim every victim: Country, holder: Country {
-    if @contest.deal_between(ballot.jury, victim) is some(deal)
+    if @contest.promise_to(ballot.jury, victim) is some(deal)
         and @contest.outcome(deal) == :betrayal {
       level = @trust.level(holder, ballot.jury)
       level < (old @trust).level(holder, ballot.jury) or level == 0
+    }
+  }
+
+  // If the jury promised a country nothing, that country's trust moves as if they had no deal.
+  claim every holder: Country {
+    if @contest.deal_between(ballot.jury, holder) is some(deal) and deal.gives == 0 {
+      conduct_of(@contest, ballot.jury)[Int(holder)] is none
     }
   }
 
@@ -136,12 +143,12 @@ pub spec fn prize(place: Int) -> Int {
 
 fn conduct_of(contest: Contest, jury: Country) -> Conduct {
   claim every partner: Country {
-    result[Int(partner)] == contest.deal_between(jury, partner).map(deal => contest.outcome(deal))
+    result[Int(partner)] == contest.promise_to(jury, partner).map(deal => contest.outcome(deal))
   }
 
   var conduct: Conduct = [none; country_count]
   for partner in Country.all {
-    conduct[Int(partner)] = contest.deal_between(jury, partner).map(deal => contest.outcome(deal))
+    conduct[Int(partner)] = contest.promise_to(jury, partner).map(deal => contest.outcome(deal))
   }
 
   conduct

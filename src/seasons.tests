@@ -1,4 +1,4 @@
-import ./fixtures { giving }
+import ./fixtures { giving, one_way, year_after_betrayal }
 
 // Plays a contest in which Ardovia and Brisland swap 12s, and Brisland really gives this mark.
 fn play_swap(edit season: Season, mark: ballots.Mark) {
@@ -117,4 +117,27 @@ test "two delegations are loyal, three are shrewd and three are sly" (seed: Int)
   season = Season.new(seed, 1)
   dealt = Country.all.map(country => season.temperament_of(country))
   expect Temperament.all.map(temperament => dealt.count(other => other == temperament)) == [2, 3, 3]
+}
+
+// Plays out the contest, in which this jury gives this mark to this country.
+fn finish_giving(edit season: Season, giver: Country, receiver: Country, mark: ballots.Mark) {
+  while season.contest.next_jury() is some(jury) {
+    season.announce(if jury == giver { giving(jury, receiver, mark) } else { Ballot.new(jury) })
+  }
+}
+
+test "a loan moves the lender's name and record, and the borrower's as if there were no deal" (
+  seed: Int,
+) {
+  (mark, level, kept, betrayals) = each((12, 74, 2, 0), (10, 74, 2, 0), (8, 32, 1, 1))
+  var season = year_after_betrayal(seed, 3, cheat: :ardovia, victim: :brisland)
+  season.agree(one_way(:loan, :brisland, :ardovia, 10))
+  finish_giving(edit season, :brisland, :ardovia, mark)
+  expect season.trust.level(:ardovia, :brisland) == level
+  expect season.record_of(:brisland).kept == kept
+  expect season.record_of(:brisland).betrayals == betrayals
+
+  // The cheat's name mends from 20 as in any quiet year, and it has still kept no promise.
+  expect season.trust.level(:brisland, :ardovia) == 30
+  expect season.record_of(:ardovia) is Record { kept: 0, paybacks: 0, betrayals: 1, .. }
 }

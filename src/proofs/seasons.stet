@@ -38,7 +38,7 @@ spec fn breaks(contest: Contest, ballot: Ballot, partner: Country) -> Bool {
 
 // Says what the next jury's ballot would make of its promise to this partner.
 spec fn verdict(contest: Contest, ballot: Ballot, partner: Country) -> Outcome? {
-  deal = try contest.deal_between(ballot.jury, partner)
+  deal = try contest.promise_to(ballot.jury, partner)
   if not breaks(contest, ballot, partner) { return :kept }
   if contest.falls_short(deal.flipped()) { :payback } else { :betrayal }
 }
