@@ -7,6 +7,7 @@ import ./blocs
 import ./contests { Contest, Order }
 import ./countries { Country, country_count }
 import ./deals { Deal, Outcome }
+import ./favors { Favor }
 import ./songs { Lineup }
 import ./temperaments { Temperament, temperament_deck }
 import ./trust { Conduct, Trust, revised }
@@ -32,6 +33,7 @@ pub type Season {
   pub readonly contest: Contest,
   pub readonly trust: Trust = Trust.new(),
   pub readonly recent: List<Contest> = [],  // the latest finished contests, for finding blocs
+  pub readonly favors: List<Favor> = [],    // those that haven't fallen due
   records: [Record; country_count] = [Record {}; country_count],
   temperaments: [Temperament; country_count],
   rng: Rng,
@@ -74,6 +76,10 @@ pub fn Season.years_left(self) -> Int { @years - @year }
 pub fn Season.temperament_of(self, country: Country) -> Temperament { @temperaments[Int(country)] }
 
 pub fn Season.record_of(self, country: Country) -> Record { @records[Int(country)] }
+
+pub fn Season.has_favor_between(self, one: Country, other: Country) -> Bool {
+  @favors.any(favor => favor.joins(one, other))
+}
 
 pub fn Season.agree(edit self, deal: Deal) {
   claim @has_only_dealt_since(old self) and @contest.deals == old @contest.deals + [deal]
@@ -120,6 +126,7 @@ pub fn Season.announce(edit self, ballot: Ballot) {
 
   @contest.announce(ballot)
   @trust.hear(ballot.jury, conduct_of(@contest, ballot.jury))
+  favors.hear(edit @favors, @contest, ballot.jury, @year)
   if @contest.next_jury() is none {
     add_results(edit @records, @contest)
     @recent = copy (@recent + [@contest]).last_items(blocs.contests_considered)
@@ -174,11 +181,20 @@ fn add_results(edit records: [Record; country_count], contest: Contest) {
 
 pub fn Season.begin_next_year(edit self) {
   require @contest.next_jury() is none, @years_left() > 0
-  claim @year == old @year + 1 and @contest.deals.is_empty() and @contest.ballots.is_empty()
+  claim @year == old @year + 1 and @contest.ballots.is_empty()
+  claim every deal in @contest.deals { deal.kind == :favor }
 
   @year += 1
   @lineup = Lineup.draw(edit @rng)
   @contest = Contest.new(draw_order(edit @rng))
+
+  // A favor that falls due leaves the books, and is its debtor's promise before any dealing.
+  is_last_year = @years_left() == 0
+  for favor in @favors {
+    if favor.is_due(@lineup, is_last_year) { @contest.agree(favor.as_deal()) }
+  }
+
+  @favors.retain(favor => not favor.is_due(@lineup, is_last_year))
 }
 
 // Returns a country's place in the season, from 1. Countries level on crowns share the higher
