@@ -11,6 +11,9 @@ const points_without_deal = 3
 // Below this level of trust, a delegation won't be the first to pay.
 const least_trust_for_credit = 25
 
+// Below this level, it won't lend.
+const least_trust_for_loan = 50
+
 pub type Refusal = distrusted | sold_out | too_little
 
 // All that a deal's giver weighs, apart from the terms and its trust in the partner.
@@ -99,6 +102,20 @@ pub fn refusal(season: Season, deal: Deal) -> Refusal? {
   }
 
   objection(deal, position_for(season, deal), season.trust.level(deal.giver, deal.partner))
+}
+
+// Returns why a rival would turn down a loan, or none if it would agree. The rival is the loan's
+// giver, and is the borrower if it promises nothing. Points only go to the stronger song.
+pub fn loan_refusal(season: Season, loan: Deal) -> Refusal? {
+  own_buzz = season.lineup.song_of(loan.giver).buzz
+  their_buzz = season.lineup.song_of(loan.partner).buzz
+  if not loan.has_promise() {
+    return if own_buzz > their_buzz { none } else { :too_little }
+  }
+
+  if season.trust.level(loan.giver, loan.partner) < least_trust_for_loan { return :distrusted }
+  if oversold_count(season.contest.deals_of(loan.giver) + [loan]) > 0 { return :sold_out }
+  if own_buzz < their_buzz { none } else { :too_little }
 }
 
 fn worth(season: Season, deal: Deal) -> Int {

@@ -201,3 +201,28 @@ test "a loan counts as a deal of both countries, and uses up only the lender's m
       == (busy == lender)
   }
 }
+
+test "a rival takes a loan just when its buzz is higher, whatever its trust" (seed: Int) {
+  season = year_after_betrayal(seed, 3, cheat: :ardovia, victim: :brisland)
+  for rival in Country.ardovia.others() {
+    is_stronger = season.lineup.song_of(rival).buzz > season.lineup.song_of(:ardovia).buzz
+    expect loan_refusal(season, one_way(:loan, :ardovia, rival, 12).flipped())
+      == if is_stronger { none } else { :too_little }
+  }
+}
+
+test "a rival won't lend for distrust, then for overselling even if sly, and then for buzz" (
+  seed: Int,
+) {
+  // The cheat is trusted at 45 by those who looked on, and Calmora at 50.
+  var season = year_after_betrayal(seed, 3, cheat: :ardovia, victim: :brisland)
+  for rival in Country.all[3..] {
+    season.agree(Deal { ..steep, giver: rival, partner: :brisland })
+    expect loan_refusal(season, one_way(:loan, rival, :ardovia, 12)) == :distrusted
+    expect loan_refusal(season, one_way(:loan, rival, :calmora, 12)) == :sold_out
+
+    is_weaker = season.lineup.song_of(rival).buzz < season.lineup.song_of(:calmora).buzz
+    expect loan_refusal(season, one_way(:loan, rival, :calmora, 10))
+      == if is_weaker { none } else { :too_little }
+  }
+}

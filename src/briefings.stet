@@ -19,6 +19,9 @@ pub const help: Str = """
   In the green room
     offer COUNTRY GIVE GET   spend a meeting on a deal: 'offer c 12 10' promises
                              Calmora at least 12, for at least 10 back
+    lend COUNTRY POINTS      spend a meeting on a loan: 'lend c 12' promises
+                             Calmora at least 12, for nothing back this year
+    borrow COUNTRY POINTS    spend a meeting on asking for a loan: 'borrow c 12'
     accept COUNTRY           take an offer that's on the table, which is free
     done                     start the show
   When your jury is called
@@ -35,6 +38,12 @@ pub const help: Str = """
 
   Each jury gives 12, 10, 8, 6, 4, 2 and 1 points. Places in a contest earn
   10, 7, 5, 4, 3, 2, 1 and 0 crowns, and the most crowns wins the season.
+
+  A loan is for 8, 10 or 12, goes only to a song with more buzz, and can't be made
+  in the last year. If it's kept, its receiver owes a favor of the same points.
+  That falls due as a promise in the first later year when the lender's song has
+  three stars or more, or else in the last year. A lender that betrays its debtor
+  before then loses the favor. Breaking a loan or a favor is always a betrayal.
 
   """
 

@@ -5,7 +5,7 @@ import ./briefings
 import ./broadcast { label, name_list, ordinal, wrapped }
 import ./commands { Command, Mistake }
 import ./countries { Country }
-import ./deals { Deal }
+import ./deals { Deal, Promised }
 import ./green_room { GreenRoom }
 import ./juries
 import ./seasons { Record, Season, Years }
@@ -70,7 +70,11 @@ fn Game.prompt(self) -> Text {
   match @phase {
     :dealing(room) if room.meetings_left > 0 => {
       meetings = room.meetings_left.with_noun("meeting", "meetings")
-      "\n> offer COUNTRY GIVE GET ({meetings} left), accept COUNTRY, or done\n"
+      if @season.years_left() > 0 {
+        "\n> offer COUNTRY GIVE GET, lend, borrow ({meetings} left), accept, or done\n"
+      } else {
+        "\n> offer COUNTRY GIVE GET ({meetings} left), accept COUNTRY, or done\n"
+      }
     }
     :dealing(_) => "\n> accept COUNTRY, or done\n"
     :listening => match @season.contest.next_jury() {
@@ -93,12 +97,14 @@ fn Game.perform(edit self, command: Command) -> Text {
       and @season.contest.ballots.starts_with(old @season.contest.ballots)
   }
 
-  // A new deal of the player's has the terms that it just offered, or an offer that it just
-  // accepted.
+  // A new deal of the player's has the terms that it just proposed, or an offer that it just
+  // accepted, or is a favor from the books that a new year has brought due.
   claim every deal in @season.contest.deals {
     (deal.giver != @player and deal.partner != @player)
       or (@season.year == old @season.year and (old @season.contest.deals).has(deal))
       or (deal.giver == @player and (old self).consents(command, deal))
+      or (@season.year == old @season.year + 1
+        and any favor in old @season.favors { favor.as_deal() == deal })
   }
 
   // While there's a meeting left, terms that are as good for a rival as its offer become a deal.
@@ -120,7 +126,9 @@ fn Game.perform(edit self, command: Command) -> Text {
   }
 
   // Making a deal changes nobody's trust.
-  claim if command is :offer(_, _, _) | :accept(_) { @season.trust == old @season.trust }
+  claim if command is :offer(_, _, _) | :lend(_, _) | :borrow(_, _) | :accept(_) {
+    @season.trust == old @season.trust
+  }
 
   match command {
     :offer(partner, gives, gets) => {
@@ -129,6 +137,8 @@ fn Game.perform(edit self, command: Command) -> Text {
       @phase = :dealing(room)
       briefings.reply(partner, answer) + @show_room(room)
     }
+    :lend(partner, points) => @propose_loan(partner, gives: points, gets: 0)
+    :borrow(partner, points) => @propose_loan(partner, gives: 0, gets: points)
     :accept(partner) => {
       var room = @room_for([partner])
       room.accept(edit @season, partner)
@@ -173,8 +183,17 @@ fn Game.perform(edit self, command: Command) -> Text {
 }
 
 spec fn Game.consents(self, command: Command, deal: Deal) -> Bool {
-  command == :offer(deal.partner, deal.gives, deal.gets)
-    or (command == :accept(deal.partner) and @phase is :dealing(room) and room.offers.has(deal))
+  terms = (deal.kind, deal.partner, Int(deal.gives), Int(deal.gets))
+  match command {
+    :offer(partner, gives, gets) => terms == (:swap, partner, gives, gets)
+    :lend(partner, points) => terms == (:loan, partner, points, 0)
+    :borrow(partner, points) => terms == (:loan, partner, 0, points)
+    :accept(partner) => deal.kind == :swap
+      and deal.partner == partner
+      and @phase is :dealing(room)
+      and room.offers.has(deal)
+    else => false
+  }
 }
 
 // Says that no points have been announced in the player's name, and that the trust in it is the
@@ -194,6 +213,14 @@ fn Game.room_for(self, partners: [Country]) -> GreenRoom {
   :dealing(room) = @phase else fail Mistake.wrong_moment
   if partners.has(@player) { fail Mistake.own_country }
   room
+}
+
+fn Game.propose_loan(edit self, partner: Country, gives: Promised, gets: Promised) -> Text {
+  var room = @room_for([partner])
+  loan = Deal { giver: @player, partner, gives, gets, kind: :loan }
+  answer = room.propose_loan(edit @season, loan)
+  @phase = :dealing(room)
+  briefings.reply(partner, answer) + @show_room(room)
 }
 
 fn Game.show_room(self, room: GreenRoom) -> Text {

@@ -59,6 +59,7 @@ fn game_after(lines: [Text]) -> Game {
 }
 
 const to_the_draft: List<Text> = ["done", "skip"]
+const to_next_year: List<Text> = ["done", "skip", "announce", "skip", ""]
 
 test "a line that's refused says why, and costs nothing" {
   cases: List<(List<Text>, Text, Mistake)> = [
@@ -74,6 +75,16 @@ test "a line that's refused says why, and costs nothing" {
     (["accept c"], "offer c 12 12", :already_dealt),
     (List.filled(4, "offer b 8 12"), "offer d 12 8", :no_meetings),
     (["done"], "accept c", :wrong_moment),
+    ([], "lend c 6", :bad_loan),
+    (["done"], "borrow b", :bad_loan),
+    ([], "lend z 6", :unknown_country),
+    (["done"], "lend a 12", :wrong_moment),
+    (to_next_year, "borrow a 12", :own_country),
+    (["lend c 10"] + to_next_year, "lend c 8", :no_later_year),
+    (["lend c 10"], "offer c 12 12", :already_dealt),
+    (["accept c"] + List.filled(4, "borrow b 8"), "lend c 12", :already_dealt),
+    (List.filled(4, "borrow b 8"), "lend c 12", :no_meetings),
+    (["borrow c 8"], "accept c", :no_offer),
     (to_the_draft, "give b", :bad_give),
     (to_the_draft, "give a 12", :own_country),
     (to_the_draft, "rank", :bad_rank),
@@ -94,12 +105,13 @@ test "every reason for refusing a line fits the terminal" {
 
 test "the prompt says what can be done next" {
   cases: List<(List<Text>, Text)> = [
-    ([], "offer COUNTRY GIVE GET (4 meetings left), accept COUNTRY, or done"),
+    ([], "offer COUNTRY GIVE GET, lend, borrow (4 meetings left), accept, or done"),
     (
       List.filled(3, "offer b 8 12"),
-      "offer COUNTRY GIVE GET (1 meeting left), accept COUNTRY, or done",
+      "offer COUNTRY GIVE GET, lend, borrow (1 meeting left), accept, or done",
     ),
     (List.filled(4, "offer b 8 12"), "accept COUNTRY, or done"),
+    (to_next_year, "offer COUNTRY GIVE GET (4 meetings left), accept COUNTRY, or done"),
     (["done"], "Press Enter to call Calmora, or skip"),
     (["done", "", "", "", ""], "Press Enter to call Ardovia (you), or skip"),
     (to_the_draft, "give COUNTRY POINTS, rank COUNTRY..., or announce"),
@@ -287,7 +299,7 @@ test "a rival takes better terms than its offer, however many deals the player h
     Deal with Halveth: you give 12, they give 10.
     You've sold more than you own, and must break 4 promises.
 
-    > offer COUNTRY GIVE GET (3 meetings left), accept COUNTRY, or done
+    > offer COUNTRY GIVE GET, lend, borrow (3 meetings left), accept, or done
 
     """
 }
@@ -304,7 +316,7 @@ test "a rival takes better terms than its counteroffer" {
     Deal with Halveth: you give 12, they give 10.
     You've sold more than you own, and must break 3 promises.
 
-    > offer COUNTRY GIVE GET (2 meetings left), accept COUNTRY, or done
+    > offer COUNTRY GIVE GET, lend, borrow (2 meetings left), accept, or done
 
     """
 }
@@ -391,5 +403,58 @@ test "a player who speaks last gets no table, and no extra line" {
   _ = game.respond("done")
   for line in ["skip", "look"] {
     expect game.respond(line).contains("! is a promise broken)\n\nDraft  To")
+  }
+}
+
+test "a loan spends a meeting and ends that rival's offer, and gets no counteroffer" {
+  // Drevnia opens with 12 for 12, and has a weaker song than Ardovia's.
+  lines: List<Text> = ["lend d 12", "borrow g 12", "borrow c 10", "borrow h 10"]
+  expect last_reply(1, lines[..1]) == """
+    Drevnia: "That isn't worth our while. No deal."
+
+    You have no deals, and no offers.
+
+    > offer COUNTRY GIVE GET, lend, borrow (3 meetings left), accept, or done
+
+    """
+  expect last_reply(1, lines[..2]).starts_with("Galuria: \"Those points are spoken for. No deal.\"")
+  expect last_reply(1, lines[..3]).starts_with("Calmora: \"That isn't worth our while. No deal.\"")
+  expect last_reply(1, lines) == """
+    Halveth: "We have a deal. We never spoke."
+
+    Loan from Halveth: they give 10.
+
+    > accept COUNTRY, or done
+
+    """
+}
+
+test "a loan leaves the other rivals' offers standing" {
+  expect last_reply(3, ["lend c 10"], years: 3).contains("""
+    Loan to Calmora: you give 10.
+    Offer from Halveth: you give 12, they give 10.
+    Offer from Galuria: you give 12, they give 10.
+    """)
+}
+
+test "after a broken loan, a rival won't lend to the cheat, and its victim still borrows" {
+  lines: List<Text> = ["lend e 12", "done", "skip", "give e 10", "announce", "skip", ""]
+  expect last_reply(3, lines + ["borrow b 8"], years: 3)
+    .starts_with("Brisland: \"Pay you first? Not with your record. No deal.\"")
+  expect last_reply(3, lines + ["borrow b 8", "lend e 8"], years: 3)
+    .contains("\nLoan to Elvany: you give 8.\n")
+}
+
+test "a favor that's owed bars a loan either way, after a deal does and before the meetings do" {
+  in_debt = ["borrow c 12"] + to_next_year
+  loan = each("borrow c 8", "lend c 8")
+  cases: List<(List<Text>, Text)> = [
+    ([], "There's already a favor between you."),
+    (List.filled(4, "lend b 8"), "There's already a favor between you."),
+    (["offer c 12 8"], "You already have a deal with them this year."),
+    (to_next_year, "There's no later year to repay it in."),
+  ]
+  for (lines, expected) in cases {
+    expect last_reply(40, in_debt + lines + [loan], years: 3).lines()[0] == expected
   }
 }

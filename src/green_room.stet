@@ -119,6 +119,23 @@ pub fn GreenRoom.propose(edit self, edit season: Season, deal: Deal) -> Answer {
   :countered(reason, counter.flipped())
 }
 
+// Spends a meeting on a loan to or from a rival. That ends its offer, and it makes no counteroffer.
+pub fn GreenRoom.propose_loan(edit self, edit season: Season, loan: Deal) -> Answer {
+  if season.years_left() == 0 { fail Mistake.no_later_year }
+  if season.contest.deal_between(loan.giver, loan.partner) is not none {
+    fail Mistake.already_dealt
+  }
+
+  if season.has_favor_between(loan.giver, loan.partner) { fail Mistake.favor_owed }
+  if @meetings_left == 0 { fail Mistake.no_meetings }
+
+  @meetings_left -= 1
+  @offers.retain(offer => offer.partner != loan.partner)
+  if bargaining.loan_refusal(season, loan.flipped()) is some(reason) { return :refused(reason) }
+  season.agree(loan)
+  :agreed
+}
+
 // Takes an offer from the table, which needs no meeting.
 pub fn GreenRoom.accept(edit self, edit season: Season, partner: Country) {
   claim fails == every offer in old @offers { offer.partner != partner }
