@@ -76,6 +76,18 @@ fn seen_with(contest: Contest, rival: Country, player: Country) -> List<Country>
   contest.deals_of(rival).map(deal => deal.partner).filter(partner => partner != player)
 }
 
+// Lists the favors that aren't due yet, and then an empty line. It's empty if there are none.
+pub fn favors_owed(season: Season, player: Country) -> Text {
+  var text = ""
+  for rival in player.others() {
+    favor = season.favors.first_where(each => each.joins(player, rival)) else continue
+    debt = if favor.debtor == player { "You owe {rival.title}" } else { "{rival.title} owes you" }
+    text += "{debt} {favor.points}, from year {favor.year}.\n"
+  }
+
+  if text.is_empty() { text } else { text + "\n" }
+}
+
 pub fn open_business(contest: Contest, room: GreenRoom, player: Country) -> Text {
   agreed = contest.deals_of(player)
   var text = ""

@@ -7,6 +7,7 @@ import ./blocs
 import ./contests { Contest }
 import ./countries { Country, country_count }
 import ./deals { Deal, oversold_count }
+import ./favors { Favor }
 import ./seasons { Season }
 
 const ordinals: [Text; country_count] = ["1st", "2nd", "3rd", "4th", "5th", "6th", "7th", "8th"]
@@ -58,8 +59,8 @@ pub fn programme(season: Season, player: Country) -> Text {
     + columns("", ["Jury", "Country", "Song", "Act", "Buzz"], rows)
 }
 
-// Reports the ballot that was announced last.
-pub fn announcement(season: Season, player: Country) -> Text {
+// Reports the ballot that was announced last. `owed_before` has the favors as they stood before it.
+pub fn announcement(season: Season, owed_before: [Favor], player: Country) -> Text {
   contest = season.contest
   turn = contest.ballots.size
   ballot = contest.ballots[turn - 1]
@@ -70,7 +71,10 @@ pub fn announcement(season: Season, player: Country) -> Text {
   text += "  \"This is {ballot.jury.capital} calling. {greeting}\"\n"
   text += "  {lower_marks.join(", ")}...\n"
   text += "  \"And our top marks, 12 points, go to {ballot.receiver_of(12).title}!\"\n"
-  for deal in contest.promises_of(ballot.jury) { text += "  {verdict(contest, deal, player)}\n" }
+  for deal in contest.promises_of(ballot.jury) {
+    text += "  {verdict(contest, deal, player)}\n"
+    text += favor_news(owed_before, season.favors, deal, player)
+  }
 
   leaders = contest.standings()[..3].map(country => "{country.title} {contest.total(country)}")
   own = "You are {ordinal(contest.place_of(player))} on {contest.total(player)}."
@@ -88,6 +92,21 @@ fn verdict(contest: Contest, deal: Deal, player: Country) -> Text {
   }
 
   "{heading}: {promised_and_given(contest, deal, player)}"
+}
+
+// Reports a favor that the giver has just earned or lost by its promise.
+fn favor_news(before: [Favor], after: [Favor], deal: Deal, player: Country) -> Text {
+  var text = ""
+  for favor in before + after {
+    if not favor.joins(deal.giver, deal.partner) or before.has(favor) == after.has(favor) {
+      continue
+    }
+
+    change = if after.has(favor) { "now owes" } else { "no longer owes" }
+    text += "    {label(favor.debtor, player)} {change} {label(favor.lender, player)} {favor.points}.\n"
+  }
+
+  text
 }
 
 fn promised_and_given(contest: Contest, deal: Deal, player: Country) -> Text {

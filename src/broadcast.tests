@@ -44,7 +44,7 @@ test "a jury reads its marks from the lowest up, and then hears the verdict" {
   (jury, partner) = (season.contest.order[0], season.contest.order[1])
   season.agree(Deal { giver: jury, partner, gives: 8, gets: 8 })
   season.announce(giving(jury, partner, 1))
-  lines = announcement(season, jury)
+  lines = announcement(season, [], jury)
   expect lines.starts_with("1st jury: {jury.title} (you)\n")
   expect lines.contains("\n  {partner.title} 1, ")
   expect lines.contains("\n  BROKEN: promised {partner.title} 8, gave 1.\n")
@@ -104,7 +104,7 @@ test "each country is shown with its own song, buzz and capital" (seed: Int, pla
     expect [jury.title, song.title, song.style].all(cell => rows[turn].contains(cell))
     expect rows[turn].count("*") == song.buzz
     season.announce(Ballot.new(jury))
-    expect announcement(season, player).contains("This is {jury.capital} calling.")
+    expect announcement(season, [], player).contains("This is {jury.capital} calling.")
   }
 
   expect winners(season, player)
@@ -170,5 +170,5 @@ test "the receiver of a loan hears no verdict" {
   [borrower, lender, ..] = season.contest.order
   season.agree(one_way(:loan, lender, borrower, 8))
   season.announce(giving(borrower, lender, each(1, 12)))
-  expect not announcement(season, borrower).contains("promised")
+  expect not announcement(season, [], borrower).contains("promised")
 }

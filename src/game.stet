@@ -261,9 +261,10 @@ fn Game.call_next_jury(edit self) -> Text {
 }
 
 fn Game.announce(edit self, ballot: Ballot) -> Text {
+  owed_before = copy @season.favors
   @season.announce(ballot)
   @phase = :listening
-  broadcast.announcement(@season, @player)
+  broadcast.announcement(@season, owed_before, @player)
 }
 
 fn Game.close_year(edit self) -> Text {
@@ -277,14 +278,14 @@ fn Game.view(self) -> Text {
     :dealing(room) => [
       broadcast.programme(@season, @player),
       briefings.delegations(@season, @player),
-      briefings.open_business(contest, room, @player),
+      briefings.favors_owed(@season, @player) + briefings.open_business(contest, room, @player),
     ].join("\n")
     :listening => broadcast.scoreboard(contest, @player)
     :voting(ballot) => {
       var tables = List<Text>()
       if not contest.ballots.is_empty() { tables.push(broadcast.scoreboard(contest, @player)) }
       if briefings.still_to_speak(contest, @player) is some(waiting) { tables.push(waiting) }
-      tables.push(briefings.draft(contest, ballot))
+      tables.push(briefings.favors_owed(@season, @player) + briefings.draft(contest, ballot))
       tables.join("\n")
     }
     :interval | :over => [
@@ -297,7 +298,10 @@ fn Game.view(self) -> Text {
 }
 
 fn Game.season_so_far(self) -> Text {
-  broadcast.season_table(@season, @player) + "\n" + broadcast.voting_blocs(@season.recent, @player)
+  broadcast.season_table(@season, @player)
+    + "\n"
+    + briefings.favors_owed(@season, @player)
+    + broadcast.voting_blocs(@season.recent, @player)
 }
 
 fn Game.finale(self) -> Text {

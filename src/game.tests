@@ -458,3 +458,110 @@ test "a favor that's owed bars a loan either way, after a deal does and before t
     expect last_reply(40, in_debt + lines + [loan], years: 3).lines()[0] == expected
   }
 }
+
+// Returns all that Ardovia is shown for these lines, which are separated by semicolons.
+fn shown_for(seed: Int, years: Years, lines: Str) -> Text {
+  var game = start(seed, years, :ardovia).0
+  lines.split(';').map(line => game.respond(line)).join("\n")
+}
+
+const show = "done;skip;announce;skip"
+
+fn expect_in_order(text: Str, parts: [Text]) {
+  var rest = text
+  for part in parts {
+    expect rest.contains(part)
+    rest = rest.cut_text(part).1 else panic("it's there")
+  }
+}
+
+test "a loan that's overpaid earns the points promised, and is repaid when the lender has buzz" {
+  shown = shown_for(3, 3, "lend c 10;done;skip;give c 12;announce;skip;;offer c 12 12;{show}")
+  expect_in_order(shown, [
+    "\n   12  Calmora           24  keeps your 10; a loan\n",
+    "\n  Kept: promised Calmora 10, gave 12.\n    Calmora now owes Ardovia (you) 10.\n  On top:",
+    "0\n\nCalmora owes you 10, from year 1.\n\nIt's too early to speak of voting blocs.\n",
+    "\nCalmora     after you          62%     1         0\n",
+    "Fjorden\n\nFavor from Calmora: they give 10.\n\n> offer",
+    "\nYou already have a deal with them this year.\n",
+    "\n  Kept: promised Ardovia (you) 10, gave 10.\n  Kept: promised Galuria 8, gave 8.\n",
+    "0\n\nVoting blocs",
+  ])
+  expect shown.count("owes") == 2
+}
+
+test "a debt is shown until the last year brings it due, and breaking it is a betrayal" {
+  shown = shown_for(40, 3, "borrow c 12;{show};;season;{show};;done;skip;give c 10;announce;skip")
+  debt = "\n\nYou owe Calmora 12, from year 1.\n\n"
+  expect_in_order(shown, [
+    "\n  Kept: promised Ardovia (you) 12, gave 12.\n    Ardovia (you) now owes Calmora 12.\n  Kept:",
+    "{debt}It's too early",
+    "{debt}Offer from Galuria: you give 12, they give 12.\n",
+    "{debt}It's too early",
+    "Drevnia and Halveth{debt}Draft",
+    "{debt}Voting blocs",
+    "Halveth\n\nFavor to Calmora: you give 12.\n",
+    "\n   12  Calmora           26  keeps your 12; a favor\n",
+    "\n   10  Calmora           24  BETRAYAL: breaks your 12; a favor\n",
+    "\n  Ardovia (you) promised Calmora 12, gave 10.\n    It was a favor.\n",
+    "You finish 7th, with 1 betrayal to your name.",
+  ])
+  expect shown.count("You owe") == 5
+}
+
+test "a broken loan makes the press, and leaves no favor" {
+  lent = shown_for(3, 3, "lend e 12;done;skip;give e 10;announce;skip;")
+  expect_in_order(lent, [
+    "\n   10  Elvany            42  BETRAYAL: breaks your 12; a loan\n",
+    "\n  Ardovia (you) promised Elvany 12, gave 10.\n    It was a loan.\n",
+  ])
+
+  borrowed = shown_for(4, 2, "borrow d 12;{show};")
+  expect_in_order(borrowed, [
+    "\n  BROKEN: promised Ardovia (you) 12, gave 1.\n",
+    "\n    It was a loan. Drevnia finished just 3 ahead of Ardovia.\n",
+  ])
+  for shown in [lent, borrowed] {
+    expect not shown.contains(" owe") and not shown.contains("Favor")
+  }
+}
+
+test "a lender that betrays its debtor loses the favor" {
+  shown =
+    shown_for(4, 3, "lend b 8;{show};;look;offer b 12 8;done;skip;give b 1;look;announce;skip;")
+  debt = "\n\nBrisland owes you 8, from year 1.\n\n"
+  expect_in_order(shown, [
+    "{debt}It's too early",
+    "{debt}Offer",
+    "{debt}Offer",
+    "{debt}Draft",
+    "{debt}Draft",
+    "\n  BROKEN: promised Brisland 12, gave 1.\n    Brisland no longer owes Ardovia (you) 8.\n",
+    "=== Year 3 of 3 ===",
+  ])
+  expect shown.count(debt) == 5 and not shown.contains("Favor")
+}
+
+test "a lender that pays its debtor back keeps the favor" {
+  shown =
+    shown_for(78, 3, "lend f 12;{show};;offer f 12 10;done;skip;give f 1;announce;skip;;{show}")
+  expect_in_order(shown, [
+    "\n  Broken, as payback: promised Fjorden 12, gave 1.\n  On top:",
+    "\nFjorden owes you 12, from year 1.\n",
+    "\nFavor from Fjorden: they give 12.\n",
+    "\n  Fjorden promised Ardovia (you) 12, gave 10.\n    It was a favor.\n",
+  ])
+}
+
+test "favors are listed alphabetically, and two that fall due together can oversell the player" {
+  shown = shown_for(12, 3, "borrow d 12;borrow c 12;{show};;{show}")
+  expect_in_order(shown, [
+    "now owes Drevnia 12.\n",
+    "now owes Calmora 12.\n",
+    "\n\nYou owe Calmora 12, from year 1.\nYou owe Drevnia 12, from year 1.\n\n",
+    "\nFavor to Calmora: you give 12.\nFavor to Drevnia: you give 12.\n",
+    "You've sold more than you own, and must break 1 promise.\n",
+    "\n    6  Calmora           13  BETRAYAL: breaks your 12; a favor\n",
+    "\n    It was a favor. Ardovia had sold more than it owned.\n",
+  ])
+}

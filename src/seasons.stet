@@ -191,7 +191,8 @@ pub fn Season.begin_next_year(edit self) {
   // A favor that falls due leaves the books, and is its debtor's promise before any dealing.
   is_last_year = @years_left() == 0
   for favor in @favors {
-    if favor.is_due(@lineup, is_last_year) { @contest.agree(favor.as_deal()) }
+    if not favor.is_due(@lineup, is_last_year) { continue }
+    @contest.agree(favor.as_deal())  // allow(slow-guard): a pair has one favor at most
   }
 
   @favors.retain(favor => not favor.is_due(@lineup, is_last_year))
