@@ -43,7 +43,24 @@ fn last_table(year: Str, header: Str) -> List<List<Text>> {
     .map(line => line.replace(" (you)", "").words().map(word => Text(word)))
 }
 
-fn check_speeches(speeches: [Speech]) {
+// A loan or a favor. `kind` is one of those two words.
+data OneWay { kind: Text, giver: Text, receiver: Text, points: Int }
+
+// Returns the loans and favors that the green room listed among the player's deals.
+fn one_way_deals(year: Str, player: Str) -> List<OneWay> {
+  var found = List<OneWay>()
+  for line in year.lines().map(line => words_of(line)) {
+    [kind, direction, rival, who, "give", points] = line else continue
+    expect ["Loan", "Favor"].has(kind)
+    expect ["to you", "from they"].has("{direction} {who}")
+    (giver, receiver) = if direction == "to" { (player, rival[..]) } else { (rival[..], player) }
+    found.push_unique(OneWay { kind: kind.lower_ascii(), giver, receiver, points: number(points) })
+  }
+
+  found
+}
+
+fn check_speeches(speeches: [Speech], one_way: [OneWay]) {
   for turn, speech in speeches {
     expect speech.points.values().sorted() == [1, 2, 4, 6, 8, 10, 12]
     expect speech.points.keys().sorted() == names.filter(name => name != speech.jury)
@@ -51,7 +68,14 @@ fn check_speeches(speeches: [Speech]) {
       expect (heading == "Kept")
         == (speech.points.get(partner) is some(given) and given >= promised)
 
-      // The other half of the deal is judged too.
+      // A loan or a favor has no other half, so its receiver isn't judged and there's no payback.
+      if one_way.any(deal => deal.giver == speech.jury and deal.receiver == partner) {
+        expect speech_of(partner, speeches).promise_to(speech.jury) is none
+        expect heading == "Kept" or heading == "BROKEN"
+        continue
+      }
+
+      // The other half of a swap is judged too.
       their_turn = speeches.find_where(other => other.jury == partner) else panic("no such jury")
       (theirs, _, _) = speeches[their_turn].verdicts.first_where(
         verdict => verdict.1 == speech.jury
@@ -266,8 +290,15 @@ fn Speech.promise_to(self, partner: Str) -> Int? {
 }
 
 // Both sides are held to the deals that the player was shown, and to no others.
-fn check_own_deals(year: Str, speeches: [Speech], player: Str) {
-  held_to = speech_of(player, speeches).verdicts.map(((_, partner, gives)) => {
+fn check_own_deals(year: Str, speeches: [Speech], player: Str, one_way: [OneWay]) {
+  for deal in one_way {
+    expect speech_of(deal.giver, speeches).promise_to(deal.receiver) == deal.points
+  }
+
+  swaps = speech_of(player, speeches).verdicts
+    .filter(verdict => { not one_way.any(deal => deal.receiver == verdict.1) })
+
+  held_to = swaps.map(((_, partner, gives)) => {
     gets = speech_of(partner, speeches).promise_to(player) else panic("{partner} promised nothing")
     "Deal with {partner} you give {gives} they give {gets}"
   })
@@ -287,7 +318,7 @@ fn check_still_to_speak(year: Str, speeches: [Speech], player: Str) {
     if not paragraph.starts_with("Still to speak") { continue }
     rows = paragraph.lines()[1..].map(line => words_of(line).filter(word => word != "and"))
     expect rows == expected and not rows.is_empty()
-    expect paragraphs[at + 1].starts_with("Draft")
+    expect paragraphs[at + 1 + Int(lists_debts(paragraphs[at + 1]))].starts_with("Draft")
   }
 
   // By the first draft, every deal between two rivals has been shown, by a verdict or in a row.
@@ -304,7 +335,7 @@ fn check_still_to_speak(year: Str, speeches: [Speech], player: Str) {
 
 // The last draft that the player saw is what was announced, and it foretold the totals and
 // verdicts.
-fn check_draft(year: Str, speeches: [Speech], player: Str) {
+fn check_draft(year: Str, speeches: [Speech], player: Str, one_way: [OneWay]) {
   turn = speeches.find_where(speech => speech.jury == player) else panic("the player never spoke")
   (own, before) = (speeches[turn], speeches[..turn])
   rows = last_table(year, "Total then")
@@ -314,19 +345,23 @@ fn check_draft(year: Str, speeches: [Speech], player: Str) {
     name = row[1]
     expect own.points.get(name) == number(row[0])
     expect number(row[2]) == total_of(name, speeches[..=turn])
-    expect row[3..].join(" ") == expected_note(own, speech_of(name, speeches), before)
+    expect row[3..].join(" ") == expected_note(own, speech_of(name, speeches), before, one_way)
   }
 }
 
-fn expected_note(own: Speech, theirs: Speech, before: [Speech]) -> Text {
+fn expected_note(own: Speech, theirs: Speech, before: [Speech], one_way: [OneWay]) -> Text {
   (heading, _, gives) = own.verdicts.first_where(verdict => verdict.1 == theirs.jury) else return ""
-  gets = theirs.promise_to(own.jury) else panic("{theirs.jury} promised nothing")
   effect = match heading {
     "Kept" => "keeps"
     "BROKEN" => "BETRAYAL: breaks"
     else => "payback: breaks"
   }
 
+  if one_way.first_where(deal => deal.receiver == theirs.jury) is some(deal) {
+    return "{effect} your {gives}; a {deal.kind}"
+  }
+
+  gets = theirs.promise_to(own.jury) else panic("{theirs.jury} promised nothing")
   if before.any(speech => speech.jury == theirs.jury) {
     "{effect} your {gives}; they gave you {total_of(own.jury, [theirs])} of {gets}"
   } else {
@@ -348,6 +383,99 @@ fn check_scoreboard(rows: [List<Text>], speeches: [Speech]) {
   }
 }
 
+// The press says which betrayals were of a loan or a favor.
+fn check_gossip(year: Str, one_way: [OneWay]) {
+  lines = year.lines().map(line => words_of(line))
+  for at, line in lines {
+    [cheat, "promised", victim, ..] = line else continue
+    if not names.has(cheat) { continue }
+    gossip = lines[at + 1].join(" ")
+    match one_way.first_where(deal => deal.giver == cheat and deal.receiver == victim) {
+      some(deal) => expect gossip.starts_with("It was a {deal.kind}")
+      none => expect not gossip.starts_with("It was")
+    }
+  }
+}
+
+// A favor that hasn't fallen due.
+data Debt { debtor: Text, lender: Text, points: Int, year: Int }
+
+// Removes the debts that this year brings due, which must be just the favors among the deals.
+fn check_due(edit debts: List<Debt>, year: Str, one_way: [OneWay], is_last_year: Bool) {
+  strong = last_table(year, "Buzz").filter(row => row[row.size - 1].size >= 3).map(row => row[1])
+  due = debts.filter(debt => is_last_year or strong.has(debt.lender))
+  expect Set.of(one_way.filter(deal => deal.kind == "favor")) == Set.of(due.map(debt => {
+    OneWay { kind: "favor", giver: debt.debtor, receiver: debt.lender, points: debt.points }
+  }))
+
+  debts.retain(debt => not due.has(debt))
+  for loan in one_way.filter(deal => deal.kind == "loan") {
+    pair = [loan.giver, loan.receiver]
+    expect not is_last_year
+      and not debts.any(debt => pair.has(debt.debtor) and pair.has(debt.lender))
+  }
+}
+
+fn lists_debts(paragraph: Str) -> Bool { paragraph.contains(", from year ") }
+
+// Follows the debts through a year, and checks each place where they should or shouldn't be listed.
+fn check_debts(edit debts: List<Debt>, year: Str, player: Str, one_way: [OneWay]) {
+  var previous = "", listed = List<Text>()
+  for paragraph in year.split_text("\n\n") {
+    if lists_debts(paragraph) {
+      listed.append(paragraph.lines().map(line => Text(line)))
+      continue
+    }
+
+    should_list = previous.starts_with("Green room")
+      or previous.contains("Promises kept")
+      or (paragraph.starts_with("Draft") and not previous.starts_with(">"))
+    expect listed == if should_list { debt_lines(debts, player) } else { [] }
+    if paragraph.contains(" jury: ") {
+      check_news(edit debts, paragraph, number(words_of(year)[0]), player, one_way)
+    }
+
+    previous = paragraph
+    listed.clear()
+  }
+}
+
+fn debt_lines(debts: [Debt], player: Str) -> List<Text> {
+  debts
+    .sorted_by(debt => if debt.debtor == player { debt.lender } else { debt.debtor })
+    .map(debt => {
+      who = if debt.debtor == player { "You owe {debt.lender}" } else { "{debt.debtor} owes you" }
+      "{who} {debt.points}, from year {debt.year}."
+    })
+}
+
+// Each debt that a jury earns or loses is reported under that verdict, and no other is.
+fn check_news(edit debts: List<Debt>, paragraph: Str, year: Int, player: Str, one_way: [OneWay]) {
+  speech = speeches_in(paragraph)[0]
+  var expected = List<Text>()
+  for (heading, partner, points) in speech.verdicts {
+    expected.push("verdict")
+    loan = OneWay { kind: "loan", giver: speech.jury, receiver: partner, points }
+    if heading == "Kept" and one_way.has(loan) {
+      debts.push(Debt { debtor: partner, lender: speech.jury, points, year })
+      expected.push("    {partner} now owes {speech.jury} {points}.")
+    }
+
+    at = debts.find_where(debt => debt.lender == speech.jury and debt.debtor == partner)
+      else continue
+    if heading == "BROKEN" {
+      expected.push("    {partner} no longer owes {speech.jury} {debts.remove(at).points}.")
+    }
+  }
+
+  lines = paragraph.lines()
+  expect lines[4..lines.size - 1].map(line => if line.contains(": promised ") {
+    "verdict"
+  } else {
+    Text(line)
+  }) == expected.map(line => line.replace(player, "{player} (you)"))
+}
+
 // Returns the lines that wouldn't fit an 80-column terminal.
 pub fn too_wide(text: Str) -> List<Text> {
   text.lines().filter(line => line.char_count() > 80).map(line => Text(line))
@@ -363,6 +491,7 @@ pub fn check(transcript: Str, player: Str, year_count: Int) {
     .map(parts => parts.join(""))
   expect years.size == 1 + year_count
   var history: History = []
+  var debts = List<Debt>()
   for year in years[1..] {
     speeches = speeches_in(year)
     expect speeches.map(speech => speech.jury) == last_table(year, "Buzz").map(row => row[1])
@@ -370,19 +499,24 @@ pub fn check(transcript: Str, player: Str, year_count: Int) {
     expect lines_with(year, " jury: ").map(line => line[0]) == ordinals
     expect words_of(year)[..3].join(" ") == "{history.size + 1} of {year_count}"
     expect lines_with(year, " wins year ").all(line => number(line[3]) == history.size + 1)
-    check_speeches(speeches)
+    one_way = one_way_deals(year, player)
+    check_speeches(speeches, one_way)
     check_scoreboard(last_table(year, "Scoreboard"), speeches)
     check_running_totals(year, speeches, player)
     check_results(year, speeches)
     check_green_room(last_table(year, "Trusts you")[..7], speeches, player, history)
-    check_own_deals(year, speeches, player)
+    check_own_deals(year, speeches, player, one_way)
     check_still_to_speak(year, speeches, player)
-    check_draft(year, speeches, player)
+    check_draft(year, speeches, player, one_way)
+    check_gossip(year, one_way)
+    check_due(edit debts, year, one_way, is_last_year: history.size + 1 == year_count)
+    check_debts(edit debts, year, player, one_way)
 
     history.push(speeches)
     check_season_table(last_table(year, "Crowns"), history)
     check_blocs(year.split_text("Promises kept").last() else panic("no results"), history)
   }
 
+  expect debts.is_empty()
   check_last_lines(transcript, player, history)
 }

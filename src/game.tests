@@ -186,9 +186,33 @@ test "what's printed follows the rules, whatever the strategy" {
   audit.check(transcript, game.player.title, 5)
 }
 
+test "what's printed follows the rules, whichever way each loan and favor ends" {
+  var all = ""
+  for seed in 8..40 {
+    (game, transcript) = players.play(seed, 5, :banker)
+    audit.check(transcript, game.player.title, 5)
+    all += transcript.replace("{game.player.title} (you)", "(you)")
+  }
+
+  events: List<Text> = [
+    "(you) now owes",
+    "now owes (you)",
+    "(you) no longer owes",
+    "no longer owes (you)",
+    "Favor to",
+    "Favor from",
+    "It was a loan.",
+    "It was a favor.",
+  ]
+  expect events.filter(event => not all.contains(event)) == []
+}
+
 // What a player might type in one year. Any of it may be refused.
 data Antics {
   offers: List<(Country, deals.TopMark, deals.TopMark)>,
+  lends: List<(Country, deals.TopMark)>,
+  borrows: List<(Country, deals.TopMark)>,
+  loans_first: Bool,
   accepts: List<Country>,
   gives: List<(Country, ballots.Mark)>,
   ranking: List<Country>,
@@ -198,12 +222,15 @@ data Antics {
 test "what's printed follows the rules, whatever is typed" (
   seed: Int,
   player: Country,
-  years: [Antics; 2],
+  years: [Antics; 3],
 ) {
-  (started, opening) = start(seed, 2, player)
+  (started, opening) = start(seed, 3, player)
   var game = started, transcript = opening
   for antics in years {
-    dealing = antics.offers.map(((rival, gives, gets)) => "offer {rival.name} {gives} {gets}")
+    offers = antics.offers.map(((rival, gives, gets)) => "offer {rival.name} {gives} {gets}")
+    loans = antics.lends.map(((rival, points)) => "lend {rival.name} {points}")
+      + antics.borrows.map(((rival, points)) => "borrow {rival.name} {points}")
+    dealing = (if antics.loans_first { loans + offers } else { offers + loans })
       + antics.accepts.map(rival => "accept {rival.name}")
     voting = antics.gives.map(((rival, mark)) => "give {rival.name} {mark}")
       + ["rank {antics.ranking.map(rival => rival.name).join(" ")}"]
@@ -218,15 +245,20 @@ test "what's printed follows the rules, whatever is typed" (
 
     // Each of the player's deals was either proposed on those terms, or accepted by name.
     for deal in game.season.contest.deals_of(player) {
-      expect antics.offers.has((deal.partner, deal.gives, deal.gets))
-        or antics.accepts.has(deal.partner)
+      match deal.kind {
+        :swap => expect antics.offers.has((deal.partner, deal.gives, deal.gets))
+          or antics.accepts.has(deal.partner)
+        :loan if deal.has_promise() => expect antics.lends.has((deal.partner, deal.gives))
+        :loan => expect antics.borrows.has((deal.partner, deal.gets))
+        :favor => {}  // The audit traces it to a loan.
+      }
     }
 
     transcript += "\n" + game.respond("next")
   }
 
   expect game.phase is :over
-  audit.check(transcript, player.title, 2)
+  audit.check(transcript, player.title, 3)
 }
 
 test "a player whose only broken promise was payback did have its word tested" {

@@ -7,8 +7,8 @@ import ./game { Game }
 import ./green_room { GreenRoom }
 
 // A greedy player oversells every year. An opportunist does so only in the last two years, and only
-// if it speaks late.
-pub type Strategy = aloof | honest | greedy | opportunist
+// if it speaks late. A banker lends and borrows, and oversells to those with whom it has a favor.
+pub type Strategy = aloof | honest | greedy | opportunist | banker
 
 pub fn country_for(seed: Int) -> Country { Country.all[seed.floor_mod(8)] }
 
@@ -26,6 +26,7 @@ pub fn play(seed: Int, years: Int, strategy: Strategy) -> (Game, Text) {
 fn next_line(current: Game, strategy: Strategy) -> Text {
   match current.phase {
     :dealing(_) if strategy == :aloof => "done"
+    :dealing(room) if strategy == :banker => bank(current, room)
     :dealing(room) => {
       has_chance =
         current.season.years_left() < 2 and current.season.contest.turn_of(current.player) >= 4
@@ -38,7 +39,7 @@ fn next_line(current: Game, strategy: Strategy) -> Text {
 
 // Pays the partners who can still hit back before it pays the rest.
 fn vote(contest: Contest, ballot: Ballot) -> Text {
-  promises = contest.deals_of(ballot.jury)
+  promises = contest.promises_of(ballot.jury)
   if oversold_count(promises) == 0 { return "announce" }
   leaders = promises
     .sorted_by(deal => (contest.speaks_before(deal.partner, deal.giver), -deal.gives))
@@ -65,4 +66,19 @@ fn haggle(current: Game, room: GreenRoom, oversells: Bool) -> Text {
 
   mark = marks.max() else return "done"
   "offer {partner.name} {mark} {mark}"
+}
+
+// Spends each meeting on a rival that it has no deal with.
+fn bank(current: Game, room: GreenRoom) -> Text {
+  (season, player) = (current.season, current.player)
+  if room.meetings_left == 0 or season.years_left() == 0 { return "done" }
+  free = season.contest.order.filter(rival => {
+    rival != player and season.contest.deal_between(player, rival) is none
+  })
+
+  if free.is_empty() { return "done" }
+  rival = free[room.meetings_left % free.size]
+  if season.has_favor_between(player, rival) { return "offer {rival.name} 12 8" }
+  is_stronger = season.lineup.song_of(rival).buzz > season.lineup.song_of(player).buzz
+  "{if is_stronger { "lend" } else { "borrow" }} {rival.name} {top_marks[room.meetings_left % 3]}"
 }
