@@ -1,7 +1,7 @@
 // How a computer delegation judges a deal, and whom it approaches. It knows how many deals the
 // others have made, but not their terms.
 import ./countries { Country }
-import ./deals { Deal, oversold_count, top_marks }
+import ./deals { Deal, Swap, oversold_count, top_marks }
 import ./seasons { Season }
 import ./trust { Level }
 
@@ -53,21 +53,21 @@ fn price_per_point(season: Season, seller: Country, buyer: Country) -> Int {
 }
 
 // Returns what the giver expects to gain from a deal, which is negative for a bad one.
-fn gain(deal: Deal, position: Position, trust: Level) -> Int {
+fn gain(deal: Swap, position: Position, trust: Level) -> Int {
   timing = if not position.pays_first { 15 } else if position.is_last_year { -8 } else { 0 }
   belief = trust + timing - 5 * position.partner_deal_count
   (deal.gets - points_without_deal) * belief
     - (deal.gives - points_without_deal) * position.price_per_point
 }
 
-fn objection(deal: Deal, position: Position, trust: Level) -> Refusal? {
+fn objection(deal: Swap, position: Position, trust: Level) -> Refusal? {
   if position.pays_first and trust < least_trust_for_credit { return :distrusted }
   if position.is_sold_out { return :sold_out }
   if gain(deal, position, trust) < 0 { :too_little } else { none }
 }
 
 // Losing trust never wins you a deal that you'd otherwise have been refused.
-pub proof fn distrust_opens_no_doors(deal: Deal, position: Position, less: Level, more: Level) {
+pub proof fn distrust_opens_no_doors(deal: Swap, position: Position, less: Level, more: Level) {
   require less <= more
 
   claim if objection(deal, position, less) is none { objection(deal, position, more) is none }
@@ -75,7 +75,7 @@ pub proof fn distrust_opens_no_doors(deal: Deal, position: Position, less: Level
 
 // The same for two whole seasons. The only trust that's weighed is the giver's in its partner, as
 // all other trust is free to differ.
-pub proof fn only_the_givers_trust_counts(wary: Season, trusting: Season, deal: Deal) {
+pub proof fn only_the_givers_trust_counts(wary: Season, trusting: Season, deal: Swap) {
   require wary.is_alike_but_for_trust(trusting)
   require wary.trust.level(deal.giver, deal.partner)
     <= trusting.trust.level(deal.giver, deal.partner)
@@ -86,7 +86,7 @@ pub proof fn only_the_givers_trust_counts(wary: Season, trusting: Season, deal: 
 }
 
 // Returns why the deal's giver would turn it down, or none if it would agree.
-pub fn refusal(season: Season, deal: Deal) -> Refusal? {
+pub fn refusal(season: Season, deal: Swap) -> Refusal? {
   // It refuses for want of trust just when it would pay first, and trusts the partner under 25.
   claim (result == :distrusted)
     == (season.contest.speaks_before(deal.giver, deal.partner)
@@ -107,6 +107,22 @@ pub fn refusal(season: Season, deal: Deal) -> Refusal? {
 // Returns why a rival would turn down a loan, or none if it would agree. The rival is the loan's
 // giver, and is the borrower if it promises nothing. Points only go to the stronger song.
 pub fn loan_refusal(season: Season, loan: Deal) -> Refusal? {
+  // It borrows just when its song is the stronger.
+  claim if loan.gives == 0 {
+    result == if has_more_buzz(season, loan.giver, loan.partner) { none } else { :too_little }
+  }
+
+  // It lends just when it trusts the borrower, has the mark to spare, and has the weaker song.
+  claim if loan.gives > 0 {
+    (result is none)
+      == (season.trust.level(loan.giver, loan.partner) >= 50
+        and oversold_count(season.contest.deals_of(loan.giver) + [loan]) <= 0
+        and has_more_buzz(season, loan.partner, loan.giver))
+  }
+
+  claim (result == :distrusted)
+    == (loan.gives > 0 and season.trust.level(loan.giver, loan.partner) < 50)
+
   own_buzz = season.lineup.song_of(loan.giver).buzz
   their_buzz = season.lineup.song_of(loan.partner).buzz
   if not loan.has_promise() {
@@ -118,7 +134,11 @@ pub fn loan_refusal(season: Season, loan: Deal) -> Refusal? {
   if own_buzz < their_buzz { none } else { :too_little }
 }
 
-fn worth(season: Season, deal: Deal) -> Int {
+spec fn has_more_buzz(season: Season, one: Country, other: Country) -> Bool {
+  season.lineup.song_of(one).buzz > season.lineup.song_of(other).buzz
+}
+
+fn worth(season: Season, deal: Swap) -> Int {
   // A deal is ranked by the same measure that it's refused by.
   claim if refusal(season, deal) is none { result >= 0 }
   claim if refusal(season, deal) == :too_little { result < 0 }
@@ -128,7 +148,10 @@ fn worth(season: Season, deal: Deal) -> Int {
 
 // Lists all the terms that a rival would agree to with this partner.
 fn acceptable_deals(season: Season, giver: Country, partner: Country) -> List<Deal> {
-  claim every deal in result { deal.giver == giver and deal.partner == partner }
+  claim every deal in result {
+    deal.giver == giver and deal.partner == partner and deal.kind == :swap
+  }
+
   claim every deal in result { refusal(season, deal) is none }
 
   top_marks
@@ -137,10 +160,11 @@ fn acceptable_deals(season: Season, giver: Country, partner: Country) -> List<De
 }
 
 // Returns the terms nearest to a refused deal that its giver would agree to.
-pub fn counteroffer(season: Season, refused: Deal) -> Deal? {
+pub fn counteroffer(season: Season, refused: Swap) -> Deal? {
   claim if result is some(deal) {
     deal.giver == refused.giver
       and deal.partner == refused.partner
+      and deal.kind == :swap
       and refusal(season, deal) is none
   }
 
@@ -152,7 +176,7 @@ pub fn counteroffer(season: Season, refused: Deal) -> Deal? {
 // Returns the terms that are best for whichever side gains less, if there are any that suit both.
 fn fair_deal(season: Season, rival: Country, partner: Country) -> Deal? {
   claim if result is some(deal) { deal.giver == rival and deal.partner == partner }
-  claim if result is some(deal) { refusal(season, deal) is none }
+  claim if result is some(deal) { deal.kind == :swap and refusal(season, deal) is none }
 
   if season.contest.deal_between(rival, partner) is not none { return none }
   try acceptable_deals(season, rival, partner)
@@ -162,7 +186,7 @@ fn fair_deal(season: Season, rival: Country, partner: Country) -> Deal? {
 
 fn best_approach(season: Season, rival: Country, partners: [Country]) -> Deal? {
   claim if result is some(deal) { deal.giver == rival and partners.has(deal.partner) }
-  claim if result is some(deal) { refusal(season, deal) is none }
+  claim if result is some(deal) { deal.kind == :swap and refusal(season, deal) is none }
 
   try partners
     .filter(partner => partner != rival)
@@ -175,7 +199,10 @@ fn best_approach(season: Season, rival: Country, partners: [Country]) -> Deal? {
 pub fn open_dealing(edit season: Season, player: Country) -> List<Deal> {
   claim season.has_only_dealt_since(old season)
   claim season.contest.adds_no_deal_for(player, old season.contest)
-  claim every offer in result { offer.giver == player }
+  claim every offer in result { offer.giver == player and offer.kind == :swap }
+  claim every offer in result {
+    every deal in season.contest.deals { not deal.joins(player, offer.partner) }
+  }
 
   // No offer comes from a rival that would pay first, and trusts the player under 25.
   claim every offer in result {

@@ -1,4 +1,4 @@
-import ./fixtures { Swap, one_way, year_after_betrayal }
+import ./fixtures { one_way, year_after_betrayal }
 
 const ordinary = Position {
   pays_first: true,

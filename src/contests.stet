@@ -93,21 +93,27 @@ pub fn Contest.deal_between(self, giver: Country, partner: Country) -> Deal? {
 
 // Returns the deals in which a country has promised something, each with it as the giver.
 pub fn Contest.promises_of(self, country: Country) -> List<Deal> {
-  claim every deal in result { deal.has_promise() }
+  claim every deal in result {
+    deal.has_promise() and @promise_to(country, deal.partner) == deal
+  }
 
   country.others().filter_map(partner => @promise_to(country, partner))
 }
 
 // Returns their deal, unless the giver has promised nothing in it.
 pub fn Contest.promise_to(self, giver: Country, partner: Country) -> Deal? {
+  claim result
+    == if @deal_between(giver, partner) is some(deal) and deal.gives >= 8 { deal } else { none }
+
   deal = try @deal_between(giver, partner)
   if deal.has_promise() { deal } else { none }
 }
 
-// Says that this country is in no deal that the earlier contest didn't have.
+// Says that any deal that the earlier contest didn't have is a swap between two other countries.
 pub spec fn Contest.adds_no_deal_for(self, country: Country, earlier: Contest) -> Bool {
   every deal in @deals {
-    (deal.giver != country and deal.partner != country) or earlier.deals.has(deal)
+    (deal.kind == :swap and deal.giver != country and deal.partner != country)
+      or earlier.deals.has(deal)
   }
 }
 

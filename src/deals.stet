@@ -27,6 +27,8 @@ pub data Deal {
   where giver != partner,
     if kind == :swap { gives > 0 and gets > 0 } else { (gives > 0) != (gets > 0) }
 
+pub type Swap = Deal where it.kind == :swap
+
 // Only the receiver of a loan or a favor has made none.
 pub fn Deal.has_promise(self) -> Bool { @gives > 0 }
 

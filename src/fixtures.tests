@@ -5,9 +5,6 @@ import ./countries { Country }
 import ./deals { Deal, Kind, TopMark }
 import ./seasons { Season }
 
-// A deal that could be put to a rival by `offer`.
-pub type Swap = Deal where it.kind == :swap
-
 // Returns a deal in which only the giver promises anything.
 pub fn one_way(kind: Kind, giver: Country, partner: Country, gives: TopMark) -> Deal {
   Deal { giver, partner, gives, gets: 0, kind }

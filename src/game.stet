@@ -21,6 +21,11 @@ pub type Game {
 }
   // The offers on the table are to the player, from rivals that have no deal with it yet.
   claim if @phase is :dealing(room) { room.is_for(@player) and room.is_open_in(@season.contest) }
+  // Rivals have no loans or favors among themselves.
+  claim every deal in @season.contest.deals {
+    deal.kind == :swap or deal.giver == @player or deal.partner == @player
+  }
+  claim every favor in @season.favors { favor.debtor == @player or favor.lender == @player }
   // The draft is the player's own, and the show is waiting for it.
   claim if @phase is :voting(draft) {
     draft.jury == @player and @season.contest.next_jury() == @player
@@ -30,6 +35,7 @@ pub type Game {
 // Returns a new game, and its opening lines.
 pub fn start(seed: Int, years: Years, player: Country) -> (Game, Text) {
   // The player starts with no deals, and nobody has spoken or formed an opinion.
+  claim result.0.season.favors.is_empty()
   claim result.0.player == player and result.0.season.contest.ballots.is_empty()
   claim every deal in result.0.season.contest.deals {
     deal.giver != player and deal.partner != player
@@ -242,8 +248,6 @@ fn Game.show_draft(edit self, ballot: Ballot) -> Text {
 }
 
 fn Game.open_year(edit self) -> Text {
-  proved require @season.contest.deals.is_empty()
-
   @phase = :dealing(GreenRoom.open(edit @season, @player))
   @view()
 }

@@ -3,13 +3,14 @@ import ./bargaining { Refusal }
 import ./commands { Mistake }
 import ./contests { Contest }
 import ./countries { Country }
-import ./deals { Deal }
+import ./deals { Deal, Swap }
 import ./seasons { Season }
 
 pub const meetings_per_year = 4
 
 // In each offer, the player is the giver.
 pub type GreenRoom { pub readonly offers: List<Deal>, pub readonly meetings_left: Size }
+  claim every offer in @offers { offer.kind == :swap }
   // A rival has one offer on the table at most, so its name says which terms are accepted.
   claim every at, offer in @offers {
     every earlier in @offers[..at] { earlier.partner != offer.partner }
@@ -39,7 +40,7 @@ pub fn GreenRoom.open(edit season: Season, player: Country) -> GreenRoom {
   claim season.has_only_dealt_since(old season)
   claim season.contest.adds_no_deal_for(player, old season.contest)
   claim result.is_for(player) and result.meetings_left == 4
-  claim if (old season.contest.deals).is_empty() { result.is_open_in(season.contest) }
+  claim result.is_open_in(season.contest)
   claim every offer in result.offers {
     not season.contest.speaks_before(offer.partner, player)
       or season.trust.level(offer.partner, player) >= 25
@@ -53,7 +54,7 @@ pub fn GreenRoom.open(edit season: Season, player: Country) -> GreenRoom {
 
 // Spends a meeting on putting the player's terms to a rival. A counteroffer goes on the table, in
 // place of any earlier offer of theirs.
-pub fn GreenRoom.propose(edit self, edit season: Season, deal: Deal) -> Answer {
+pub fn GreenRoom.propose(edit self, edit season: Season, deal: Swap) -> Answer {
   proved require @is_for(deal.giver) and @is_open_in(season.contest)
   claim @is_for(deal.giver) and @is_open_in(season.contest)
   claim season.has_only_dealt_since(old season)
@@ -121,6 +122,34 @@ pub fn GreenRoom.propose(edit self, edit season: Season, deal: Deal) -> Answer {
 
 // Spends a meeting on a loan to or from a rival. That ends its offer, and it makes no counteroffer.
 pub fn GreenRoom.propose_loan(edit self, edit season: Season, loan: Deal) -> Answer {
+  proved require loan.kind == :loan and @is_for(loan.giver) and @is_open_in(season.contest)
+  claim @is_for(loan.giver) and @is_open_in(season.contest)
+  claim season.has_only_dealt_since(old season)
+  claim if fails { identical(self, old self) and identical(season, old season) }
+  claim succeeds
+    == (season.year < season.years
+      and (old season).contest.deal_between(loan.giver, loan.partner) is none
+      and not season.has_favor_between(loan.giver, loan.partner)
+      and old @meetings_left > 0)
+
+  // The rival's own judgment decides, whatever it had on the table, and the terms are the player's.
+  claim if succeeds {
+    result == match bargaining.loan_refusal(old season, loan.flipped()) {
+      some(reason) => Answer.refused(reason)
+      none => Answer.agreed
+    }
+  }
+
+  claim if succeeds {
+    season.contest.deals == old season.contest.deals + if result == :agreed { [loan] } else { [] }
+  }
+
+  // Either way, it uses a meeting and ends that rival's offer alone.
+  claim if succeeds {
+    @meetings_left == old @meetings_left - 1
+      and @offers == (old @offers).filter(offer => offer.partner != loan.partner)
+  }
+
   if season.years_left() == 0 { fail Mistake.no_later_year }
   if season.contest.deal_between(loan.giver, loan.partner) is not none {
     fail Mistake.already_dealt

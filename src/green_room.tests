@@ -50,7 +50,7 @@ test "a proposal that's turned down uses a meeting, and withdraws only that riva
   expect room.propose(edit season, generous(:calmora)) == :agreed
 }
 
-test "a rival judges a proposal from its own side" (seed: Int, deal: fixtures.Swap) {
+test "a rival judges a proposal from its own side" (seed: Int, deal: Swap) {
   var season = fixtures.year_after_betrayal(seed, 3, cheat: deal.giver, victim: deal.partner)
   var room = GreenRoom { offers: [], meetings_left: 1 }
   reason = bargaining.refusal(season, deal.flipped())

@@ -40,6 +40,12 @@ pub type Season {
 }
   // Only a jury that speaks changes anyone's trust or record.
   claim every method except [announce] { @trust == old @trust and @records == old @records }
+  // No favor is still waiting in the last year, and no loan is made that could leave one.
+  claim @year <= @years
+  claim @year < @years or @favors.is_empty()
+  claim @year < @years or every deal in @contest.deals { deal.kind != :loan }
+  // Favors come and go only when a jury speaks or a year begins.
+  claim every method except [announce, begin_next_year] { @favors == old @favors }
 
 pub fn Season.new(seed: Int, years: Years) -> Season {
   claim every holder: Country, subject: Country { result.trust.level(holder, subject) == 50 }
@@ -82,6 +88,12 @@ pub fn Season.has_favor_between(self, one: Country, other: Country) -> Bool {
 }
 
 pub fn Season.agree(edit self, deal: Deal) {
+  // Nobody can agree to a favor, which only `begin_next_year` makes.
+  proved require deal.kind != :favor
+  proved require if deal.kind == :loan {
+    @year < @years and not @has_favor_between(deal.giver, deal.partner)
+  }
+
   claim @has_only_dealt_since(old self) and @contest.deals == old @contest.deals + [deal]
 
   @contest.agree(deal)  // allow(slow-guard): a contest has at most one deal for each pair
@@ -116,6 +128,18 @@ pub fn Season.announce(edit self, ballot: Ballot) {
     if @contest.deal_between(ballot.jury, holder) is some(deal) and deal.gives == 0 {
       conduct_of(@contest, ballot.jury)[Int(holder)] is none
     }
+  }
+
+  // The jury earns a favor for each loan that it kept, and loses one from each debtor that it
+  // betrayed. No other favor comes or goes.
+  claim every favor: Favor {
+    @favors.has(favor)
+      == if favor.lender != ballot.jury {
+        (old @favors).has(favor)
+      } else {
+        ((old @favors).has(favor) and not favor.is_forfeited_in(@contest))
+          or (favor.year == @year and favor.is_earned_in(@contest))
+      }
   }
 
   // Crowns are earned once a year, when the last jury has spoken, by the place in that contest.
@@ -182,20 +206,49 @@ fn add_results(edit records: [Record; country_count], contest: Contest) {
 pub fn Season.begin_next_year(edit self) {
   require @contest.next_jury() is none, @years_left() > 0
   claim @year == old @year + 1 and @contest.ballots.is_empty()
-  claim every deal in @contest.deals { deal.kind == :favor }
+
+  // A favor stays on the books until its lender has three stars or the last year comes. Then it
+  // leaves them for good, and is its debtor's promise of the same points.
+  claim every favor: Favor {
+    @favors.has(favor) == ((old @favors).has(favor) and not @calls_in(favor))
+  }
+
+  claim every favor in old @favors {
+    if @calls_in(favor) {
+      @contest.deal_between(favor.debtor, favor.lender) == Deal {
+        giver: favor.debtor,
+        partner: favor.lender,
+        gives: favor.points,
+        gets: 0,
+        kind: :favor,
+      }
+    }
+  }
+
+  // The year starts with no other deal.
+  claim every deal in @contest.deals {
+    any favor in old @favors { @calls_in(favor) and deal == favor.as_deal() }
+  }
 
   @year += 1
   @lineup = Lineup.draw(edit @rng)
   @contest = Contest.new(draw_order(edit @rng))
 
   // A favor that falls due leaves the books, and is its debtor's promise before any dealing.
-  is_last_year = @years_left() == 0
-  for favor in @favors {
-    if not favor.is_due(@lineup, is_last_year) { continue }
+  is_last_year = @year == @years
+  due = @favors.filter(favor => favor.is_due(@lineup, is_last_year))
+  @favors.retain(favor => not favor.is_due(@lineup, is_last_year))
+  for at, favor in due {
+    invariant @contest.deals == due[..at].map(each => each.as_deal())
+
     @contest.agree(favor.as_deal())  // allow(slow-guard): a pair has one favor at most
   }
+}
 
-  @favors.retain(favor => not favor.is_due(@lineup, is_last_year))
+// When a favor falls due, written out again so that a slip in `Favor.is_due` can't change the
+// claims too.
+spec fn Season.calls_in(self, favor: Favor) -> Bool {
+  @lineup.song_of(favor.lender).buzz >= 3 or @year == @years
 }
 
 // Returns a country's place in the season, from 1. Countries level on crowns share the higher
