@@ -17,6 +17,22 @@ test "$(grep -c 'And our top marks' out)" = 4000
 grep -q 'The season goes to' out
 test -z "$(awk 'length > 80' out)"
 
+# So does one that's full of loans. Each favor that's earned is later lost or falls due, once.
+year=0
+while [ "$year" -lt 500 ]; do
+  printf 'lend b 12\nborrow c 10\nlend d 8\noffer b 12 8\nborrow e 8\ndone\nskip\n'
+  if [ $((year % 3)) = 0 ]; then echo 'give b 1'; fi
+  printf 'announce\nskip\n\n'
+  year=$((year + 1))
+done | "$PROGRAM" --seed 2 --years 500 > out
+grep -q 'The season goes to' out
+test -z "$(awk 'length > 80' out)"
+earned=$(grep -c ' now owes ' out)
+lost=$(grep -c ' no longer owes ' out)
+due=$(awk '/^=== Year/ { year = $3 } /^Favor / { print year, $3 }' out | sort -u | wc -l)
+test "$earned" -gt 100
+test "$earned" = "$((lost + due))"
+
 # The prompt arrives while the input is still open, even through a pipe.
 mkfifo keys screen
 timeout 60 "$PROGRAM" < keys > screen &
