@@ -16,6 +16,7 @@ rival trusts you. A country's initial is enough to name it, in play or for `--co
 | When | Type | To |
 |-|-|-|
 | In the green room | `offer c 12 10` | promise Calmora at least 12, for at least 10 back. You have four meetings a year |
+| | `lend c 12`, `borrow c 12` | promise Calmora at least 12 for nothing back this year, or ask that of it. Each costs a meeting |
 | | `accept c` | take an offer or a counteroffer, which costs no meeting |
 | | `done` | start the show |
 | While you watch | an empty line, or `skip` | hear the next jury, or all of them up to yours or the results |
@@ -25,6 +26,12 @@ rival trusts you. A country's initial is enough to name it, in play or for `--co
 
 Each jury gives 12, 10, 8, 6, 4, 2 and 1 points, and deals are for 8, 10 or 12. You may promise more
 than you own. Places earn 10, 7, 5, 4, 3, 2, 1 and 0 crowns, and the most crowns wins the season.
+
+A loan goes only to a song with more buzz, and there are none in the last year. A rival lends only
+if it trusts you 50% or more and has the mark to spare. When a loan is kept, its receiver owes a
+favor of the points promised. That becomes a promise in the first later year when the lender's song
+has three stars or more, or else in the last year. A lender that betrays its debtor before then
+loses the favor. Breaking a loan or a favor is always a betrayal.
 
 When your jury is called, a table above your draft shows the juries that are still to speak, and
 the rivals that each has a deal with.
@@ -39,6 +46,16 @@ Proved:
   own country.
 - **Promises.** A promise is judged broken exactly when its jury has announced fewer points than it
   promised. It's excused as payback exactly when the partner spoke earlier and broke the other half.
+- **Loans.** A rival borrows exactly when its buzz is higher than yours. It lends exactly when it
+  trusts you 50 or more, wouldn't oversell and has the lower buzz. Counting what's oversold is only
+  tested. Asking uses a meeting and ends that rival's offer, with no counteroffer. There's no loan
+  in the last year, between two rivals, or while the pair has a favor.
+- **Favors.** A favor arises exactly when a loan is kept, for the points promised. It's lost exactly
+  when its lender betrays the debtor before it's due. Otherwise it becomes the debtor's promise of
+  those points, once, at the start of the first later year when the lender has three stars or more,
+  or of the last year. None is still waiting in the last year.
+- **One promise.** The receiver of a loan or a favor is never judged on it, and the giver's trust in
+  the receiver moves as if they had no deal. Breaking one is never excused as payback.
 - **The show.** Each total starts at 0 and rises by just what's announced. Within a year no points
   are taken back, and no deal is dropped.
 - **Trust.** When a jury betrays anyone, everyone's trust in it falls, unless it's 0 already. An
@@ -48,19 +65,20 @@ Proved:
   second. For later years, the proof is only of the rule that revises trust: from a lower level, the
   same or worse conduct never leads to a higher one. It doesn't follow two seasons whose deals then
   differ.
-- **Bargaining.** When a rival decides whether terms are acceptable, the only trust that counts is
+- **Bargaining.** When a rival decides whether to swap points, the only trust that counts is
   its own in that partner, and less of it never turns a refusal into a deal. It refuses for distrust
   exactly when it would pay first and that trust is under 25, and then it opens with no offer
-  either. While you have a meeting left, terms that are at least as good for it as its offer on the
-  table become a deal. The green room passes on its decision about any other terms, and a
+  either. While you have a meeting left, an `offer` that's at least as good for it as its own on the
+  table becomes a deal. The green room passes on its decision about any other terms, and a
   counteroffer is one that it would agree to at that moment.
 - **Who's still to speak.** When your jury is called, the juries picked for the table are exactly
   the rivals that haven't spoken. The partners picked for a rival, there and in the green room, are
   exactly the other rivals that it has a deal with. Printing them, and their order, is only tested.
-- **Your name.** You start with no deals. You get one only by `offer`, on those terms, or by
-  `accept`, on the terms of that rival's one offer. Your jury speaks only on `announce`, which reads
-  out your draft as it stands, and no other command changes the trust in you. A line does just what
-  its command does. Reading a line as a command is only tested.
+- **Your name.** You start with no deals or favors. You get a deal only by `offer`, `lend` or
+  `borrow`, on those terms, by `accept`, on the terms of that rival's one offer, or when a favor
+  falls due. Your jury speaks only on `announce`, which reads out your draft as it stands, and no
+  other command changes the trust in you. A line does just what its command does. Reading a line as
+  a command is only tested.
 - **Mistakes.** A line that can't be read or carried out changes nothing, and nor does `look`,
   `season` or `help`.
 - **Crowns.** They're earned when the last jury has spoken, in the amounts above. More points in a
@@ -78,11 +96,13 @@ Only tested:
 - What's printed. An independent reader takes whole seasons of text, and works out from the
   announcements what the verdicts, scoreboards, drafts, trust in you, season tables, blocs and last
   lines should say. It also checks the green room's speaking order, both halves of your deals, the
-  table of those still to speak, and that every deal between rivals is shown before you vote.
+  table of those still to speak, and that every deal between rivals is shown before you vote. It
+  keeps its own books of favors, and checks where they're listed, earned, lost and brought due.
+- The order of the mistakes for a loan, and which excuse is given by a rival that trusts you.
 - That the lines fit 80 columns.
 - The amounts by which trust changes, and that each of a jury's promises gets a printed verdict.
 - How rivals choose partners, pick among counteroffers and vote, that they deal at all, and that
   only the sly oversell.
 - Which promises your first draft keeps, and what `give` and `rank` do to it.
 - That the order is drawn fairly, and again each year.
-- The balance between honest play and cheating.
+- The balance between honest play and cheating, in seasons without loans.
