@@ -1,7 +1,11 @@
 # Notes
 
 ## Open questions about the spec
-None.
+- Should an apology always give the full 20? Trust stops at 0, so with a rival that hardly trusts
+  you, that would break rule 3: from 0, keeping your promise leaves 12, while a betrayal and an
+  apology would leave 20. For now rule 3 wins, and an apology stops at the trust that keeping that
+  promise would have left. That matters only if the trust before the betrayal was under 8 or, if the
+  ballot betrayed others too, under 20 plus 5 for each of them.
 
 ## Rules that must always hold
 1. Each jury gives every point value exactly once, and none to itself.
@@ -9,7 +13,8 @@ None.
    A promise is a floor, so giving more keeps it.
 3. All else equal, a rival never trusts me more after a betrayal. That holds fixed the season so
    far, and every promise that I'd have broken anyway. It reaches into later years only while the
-   deals and their outcomes are the same, so a cheat can earn trust back.
+   deals and their outcomes are the same, so a cheat can earn trust back. It holds after an apology
+   too.
 4. Juries speak once each, in the drawn order, and the scoreboard adds up just what they announced.
 5. Nobody makes a promise or announces points in my name, and a line that I mistype costs me nothing.
    A favor that I owe is my own promise, since I asked for the loan.
@@ -20,17 +25,25 @@ None.
 8. A favor comes only from a kept loan that I asked for. Unless its lender betrays the debtor first,
    it falls due exactly once, for the points promised, before the season ends.
 9. The receiver of a loan or favor is never judged on a promise that it didn't make.
+10. I can apologize for a betrayal only once, and only in the year after it.
+11. An apology changes nothing but my meetings left and that one rival's trust in me.
 
 ## Other rules
 - The speaking order is drawn by lot each year, before any dealing.
 - Countries that are level share the higher place and its crowns, in a contest and in the season.
-- Trust runs from 0 to 100, starts at 50, and changes only when the trusted country's jury speaks.
+- Trust runs from 0 to 100, starts at 50, and changes only when the trusted country's jury speaks,
+  or when you apologize.
 - Payback is breaking your half of a deal after your partner has broken theirs. It's a broken
   promise, but no betrayal.
 - A betrayal costs 30 with its victim and 5 with everyone else, and cancels that ballot's gains.
   Payback costs 10 with its target.
 - A ballot with no betrayal gains 12 with each partner who was paid, and mends up to 10 with those
   who had no deal, as far as 50.
+- An apology gains 20, even past 50, but stops at the trust that you'd have if that promise had been
+  kept and the ballot's other verdicts were the same, even if you had oversold. It uses its meeting
+  and counts as made even if it gains nothing.
+- After the mistakes that `accept` has for words, country and moment, those of `apologize` come in
+  order: no betrayal of that rival last year, an apology already made, and no meeting left.
 - A rival whose trust in you is under 25 swaps points only if you speak before it.
 - Rivals each seek one partner before your meetings, and one more after them. They open only with
   terms that a rival in your place would take, so one that has cheated you is less likely to call.
