@@ -1,4 +1,5 @@
-// How far each country trusts each other one. Trust in a country changes only as its jury speaks.
+// How far each country trusts each other one. Trust in a country changes only as its jury speaks,
+// or as it apologizes.
 import ./countries { Country, country_count }
 import ./deals { Outcome }
 
@@ -11,6 +12,7 @@ const quiet_year_gain = 10  // This only mends a bad name, as far as neutral.
 const payback_loss = 10
 const scandal_loss = 5  // Everyone takes this off for each betrayal.
 const victim_loss = 25  // The victim takes this off as well.
+const apology_gain = 20
 
 // What became of one jury's promise to each country, or none where it made no promise.
 pub type Conduct = [Outcome?; country_count]
@@ -52,15 +54,42 @@ pub proof fn betrayal_never_pays(
   claim revised(lower_level, holder, worse_conduct) <= revised(level, holder, conduct)
 }
 
-pub type Trust { by_subject: [[Level; country_count]; country_count] }
+// What a country has against a jury, for that jury's latest ballot. A grudge that's held has the
+// level of trust that an apology would bring.
+pub type Grudge = unwronged | held(Level) | forgiven
+
+// Returns the holder's grudge after hearing a jury's points. `level` is its trust before them.
+pub fn grudge_for(level: Level, holder: Country, conduct: Conduct) -> Grudge {
+  if conduct[Int(holder)] != :betrayal { return :unwronged }
+
+  // Trust stops at 0, so a betrayal can cost less than an apology gains. The two together mustn't
+  // beat keeping the promise.
+  var faithful = conduct
+  faithful[Int(holder)] = :kept
+  :held(min(revised(level, holder, conduct) + apology_gain, revised(level, holder, faithful)))
+}
+
+// Both tables are indexed by the subject, and then by the holder.
+pub type Trust {
+  levels: [[Level; country_count]; country_count],
+  grudges: [[Grudge; country_count]; country_count],
+}
 
 pub fn Trust.new() -> Trust {
-  Trust { by_subject: [[neutral; country_count]; country_count] }
+  Trust {
+    levels: [[neutral; country_count]; country_count],
+    grudges: [[:unwronged; country_count]; country_count],
+  }
 }
 
 // Returns how far `holder` trusts `subject`.
 pub fn Trust.level(self, holder: Country, subject: Country) -> Level {
-  @by_subject[Int(subject)][Int(holder)]
+  @levels[Int(subject)][Int(holder)]
+}
+
+// Returns what `holder` has against `subject`.
+pub fn Trust.grudge(self, holder: Country, subject: Country) -> Grudge {
+  @grudges[Int(subject)][Int(holder)]
 }
 
 pub fn Trust.hear(edit self, jury: Country, conduct: Conduct) {
@@ -74,5 +103,18 @@ pub fn Trust.hear(edit self, jury: Country, conduct: Conduct) {
     subject == jury or @level(holder, subject) == (old self).level(holder, subject)
   }
 
-  for at, edit level in @by_subject[Int(jury)] { level = revised(level, Country.all[at], conduct) }
+  for holder in Country.all {
+    level = @level(holder, jury)
+    @levels[Int(jury)][Int(holder)] = revised(level, holder, conduct)
+    @grudges[Int(jury)][Int(holder)] = grudge_for(level, holder, conduct)
+  }
+}
+
+// Has `holder` take an apology from `subject`.
+pub fn Trust.forgive(edit self, holder: Country, subject: Country) {
+  proved require @grudge(holder, subject) is :held(_)
+
+  :held(mended) = @grudge(holder, subject) else panic("there's a grudge")
+  @levels[Int(subject)][Int(holder)] = mended
+  @grudges[Int(subject)][Int(holder)] = :forgiven
 }

@@ -27,3 +27,41 @@ test "a jury's conduct changes the trust in it, and not its trust in others" {
   expect trust.level(:brisland, :ardovia) == 20
   expect trust.level(:ardovia, :brisland) == neutral
 }
+
+// Returns Brisland's grudge against a jury that made promises to it and to Calmora.
+fn grudge_after(level: Level, to_brisland: Outcome?, to_calmora: Outcome?) -> Grudge {
+  grudge_for(level, :brisland, [none, to_brisland, to_calmora, none, none, none, none, none])
+}
+
+test "only the victim of a betrayal holds a grudge" {
+  expect grudge_after(50, :kept, :betrayal) == :unwronged
+  expect grudge_after(50, :payback, :betrayal) == :unwronged
+  expect grudge_after(50, none, :betrayal) == :unwronged
+}
+
+test "an apology wins back 20, even past neutral" {
+  expect grudge_after(50, :betrayal, none) == :held(40)
+  expect grudge_after(100, :betrayal, none) == :held(90)
+  expect grudge_after(8, :betrayal, none) == :held(20)
+  expect grudge_after(25, :betrayal, :betrayal) == :held(20)
+}
+
+test "an apology stops at the trust that keeping the promise would have left" {
+  expect grudge_after(7, :betrayal, none) == :held(19)
+  expect grudge_after(0, :betrayal, none) == :held(12)
+  expect grudge_after(24, :betrayal, :betrayal) == :held(19)
+  expect grudge_after(5, :betrayal, :betrayal) == :held(0)
+}
+
+test "a grudge lasts until it's forgiven, or that jury speaks again" {
+  var trust = Trust.new()
+  trust.hear(:ardovia, [none, :betrayal, :betrayal, none, none, none, none, none])
+  trust.hear(:calmora, [none; country_count])
+  trust.forgive(:brisland, :ardovia)
+  rivals = Country.all[1..4]
+  expect rivals.map(rival => trust.level(rival, :ardovia)) == [35, 15, 40]
+  expect rivals.map(rival => trust.grudge(rival, :ardovia)) == [:forgiven, :held(35), :unwronged]
+
+  trust.hear(:ardovia, [none; country_count])
+  expect rivals.all(rival => trust.grudge(rival, :ardovia) == :unwronged)
+}
