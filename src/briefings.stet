@@ -22,6 +22,7 @@ pub const help: Str = """
     lend COUNTRY POINTS      spend a meeting on a loan: 'lend c 12' promises
                              Calmora at least 12, for nothing back this year
     borrow COUNTRY POINTS    spend a meeting on asking for a loan: 'borrow c 12'
+    apologize COUNTRY        spend a meeting on making up: 'apologize c'
     accept COUNTRY           take an offer that's on the table, which is free
     done                     start the show
   When your jury is called
@@ -44,6 +45,10 @@ pub const help: Str = """
   That falls due as a promise in the first later year when the lender's song has
   three stars or more, or else in the last year. A lender that betrays its debtor
   before then loses the favor. Breaking a loan or a favor is always a betrayal.
+
+  You can apologize once to each rival that you betrayed last year. Payback
+  doesn't count. Its offer stays on the table, and its trust in you rises by 20,
+  though never past what keeping your promise would have left.
 
   """
 
@@ -130,6 +135,12 @@ table excuse(reason: Refusal) -> Str {
   :distrusted => "Pay you first? Not with your record."
   :sold_out   => "Those points are spoken for."
   :too_little => "That isn't worth our while."
+}
+
+// Gives the reply of a rival that has just taken an apology.
+pub fn forgiveness(season: Season, rival: Country, player: Country) -> Text {
+  "{rival.title}: \"Flowers? Well, it's a start.\"\n"
+    + "{rival.title} now trusts you {season.trust.level(rival, player)}%.\n"
 }
 
 // Shows whom the juries after the player's have dealt with, or none if the player speaks last.

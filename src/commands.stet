@@ -8,6 +8,7 @@ pub type Command =
   | lend(Country, TopMark)
   | borrow(Country, TopMark)
   | accept(Country)
+  | apologize(Country)
   | done
   | give(Country, Mark)
   | rank(List<Country>)
@@ -26,10 +27,13 @@ pub table Mistake | message: Str {
   bad_offer       | "Write 'offer Calmora 12 10' to give 12 and get 10. Each must be 8, 10 or 12."
   bad_loan        | "Write 'lend Calmora 12' or 'borrow Calmora 12'. It must be 8, 10 or 12."
   bad_accept      | "Name one country, as in 'accept Calmora'."
+  bad_apology     | "Name one country, as in 'apologize Calmora'."
   no_offer        | "They have no offer on the table."
   no_later_year   | "There's no later year to repay it in."
   already_dealt   | "You already have a deal with them this year."
   favor_owed      | "There's already a favor between you."
+  no_betrayal     | "You didn't betray them last year."
+  second_apology  | "You've already apologized to them."
   no_meetings     | "There's no time for another meeting."
   bad_give        | "Write it as 'give Calmora 12'. The marks are 12, 10, 8, 6, 4, 2 and 1."
   bad_rank        | "Name each country once, from the top down, as in 'rank Calmora Elvany'."
@@ -54,6 +58,8 @@ pub fn parse(line: Str) -> Command {
     ["lend", ..] | ["borrow", ..] => fail Mistake.bad_loan
     ["accept", country] => :accept(parse_country(country))
     ["accept", ..] => fail Mistake.bad_accept
+    ["apologize", country] => :apologize(parse_country(country))
+    ["apologize", ..] => fail Mistake.bad_apology
     ["done"] => :done
     ["give", country, mark] => :give(parse_country(country), parse_mark(mark))
     ["give", ..] => fail Mistake.bad_give
@@ -96,6 +102,7 @@ expect parse("Lend cal, 8") == :lend(:calmora, 8)
 expect parse("borrow h 12") == :borrow(:halveth, 12)
 expect parse("lend c 0") fails Mistake.bad_loan
 expect parse("borrow c 12 12") fails Mistake.bad_loan
+expect parse("Apologize Cal") == :apologize(:calmora)
 expect parse("") == :next
 expect parse("give c 7") fails Mistake.bad_give
 expect parse("give c 99999999999999999999") fails Mistake.bad_give

@@ -131,6 +131,9 @@ fn Game.perform(edit self, command: Command) -> Text {
     }
   }
 
+  // Only that or an apology changes the trust in the player.
+  claim command is :announce | :apologize(_) or @has_same_reputation_as(old self)
+
   // Making a deal changes nobody's trust.
   claim if command is :offer(_, _, _) | :lend(_, _) | :borrow(_, _) | :accept(_) {
     @season.trust == old @season.trust
@@ -150,6 +153,12 @@ fn Game.perform(edit self, command: Command) -> Text {
       room.accept(edit @season, partner)
       @phase = :dealing(room)
       briefings.reply(partner, :agreed) + @show_room(room)
+    }
+    :apologize(rival) => {
+      var room = @room_for([rival])
+      room.apologize(edit @season, @player, rival)
+      @phase = :dealing(room)
+      briefings.forgiveness(@season, rival, @player) + @show_room(room)
     }
     :done => {
       _ = @room_for([])
@@ -202,16 +211,18 @@ spec fn Game.consents(self, command: Command, deal: Deal) -> Bool {
   }
 }
 
-// Says that no points have been announced in the player's name, and that the trust in it is the
-// same.
+// Says that no points have been announced in the player's name.
 spec fn Game.has_kept_silent_since(self, earlier: Game) -> Bool {
-  (every ballot in @season.contest.ballots {
+  every ballot in @season.contest.ballots {
     ballot.jury != @player
       or (@season.year == earlier.season.year and earlier.season.contest.ballots.has(ballot))
-  })
-    and every holder: Country {
-      @season.trust.level(holder, @player) == earlier.season.trust.level(holder, @player)
-    }
+  }
+}
+
+spec fn Game.has_same_reputation_as(self, earlier: Game) -> Bool {
+  every holder: Country {
+    @season.trust.level(holder, @player) == earlier.season.trust.level(holder, @player)
+  }
 }
 
 // Returns the green room, if the player may now deal with these countries.
@@ -254,7 +265,8 @@ fn Game.open_year(edit self) -> Text {
 
 // Hears a rival's jury, calls the player's, or gives the results if all have spoken.
 fn Game.call_next_jury(edit self) -> Text {
-  claim @has_kept_silent_since(old self) and @season.contest.deals == old @season.contest.deals
+  claim @has_kept_silent_since(old self) and @has_same_reputation_as(old self)
+  claim @season.contest.deals == old @season.contest.deals
   claim @season.contest.ballots.starts_with(old @season.contest.ballots)
 
   jury = @season.contest.next_jury() else return @close_year()

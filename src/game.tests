@@ -85,6 +85,12 @@ test "a line that's refused says why, and costs nothing" {
     (["accept c"] + List.filled(4, "borrow b 8"), "lend c 12", :already_dealt),
     (List.filled(4, "borrow b 8"), "lend c 12", :no_meetings),
     (["borrow c 8"], "accept c", :no_offer),
+    ([], "apologize", :bad_apology),
+    (["done"], "apologize z c", :bad_apology),
+    (["done"], "apologize z", :unknown_country),
+    (["done"], "apologize a", :wrong_moment),
+    ([], "apologize a", :own_country),
+    ([], "apologize b", :no_betrayal),
     (to_the_draft, "give b", :bad_give),
     (to_the_draft, "give a 12", :own_country),
     (to_the_draft, "rank", :bad_rank),
@@ -596,4 +602,119 @@ test "favors are listed alphabetically, and two that fall due together can overs
     "\n    6  Calmora           13  BETRAYAL: breaks your 12; a favor\n",
     "\n    It was a favor. Ardovia had sold more than it owned.\n",
   ])
+}
+
+// Returns the lines that play out a year in which the player gives this rival just 1 point.
+fn snubbing(rival: Str) -> List<Text> { ["done", "skip", "give {rival} 1", "announce", "skip", ""] }
+
+test "an apology spends a meeting, and leaves the rival's offer on the table" {
+  lines = ["accept f"] + snubbing("f") + ["offer f 12 12", "apologize f"]
+  expect last_reply(5, lines, years: 3) == """
+    Fjorden: "Flowers? Well, it's a start."
+    Fjorden now trusts you 40%.
+
+    Offer from Galuria: you give 12, they give 10.
+    Offer from Drevnia: you give 12, they give 12.
+    Offer from Brisland: you give 8, they give 10.
+    Offer from Fjorden: you give 12, they give 8.
+
+    > offer COUNTRY GIVE GET, lend, borrow (2 meetings left), accept, or done
+
+    """
+  expect last_reply(5, lines + ["accept f"], years: 3)
+    .contains("Deal with Fjorden: you give 12, they give 8.")
+}
+
+test "the trust that an apology wins counts at once, and carries on into later years" {
+  betrayal = "accept d;done;give d 1;announce;skip"
+  shown = shown_for(2, 3, "{betrayal};;offer d 12 10;apologize d;offer d 12 10;look;{show};")
+  expect_in_order(shown, [
+    "\nDrevnia     before you         20%",
+    "\nDrevnia: \"Pay you first? Not with your record. No deal.\"\n",
+    "\nDrevnia now trusts you 40%.\n",
+    "\nDeal with Drevnia: you give 12, they give 10.\n",
+    "\nGaluria     before you         45%",
+    "\nDrevnia     before you         40%",
+    "\nDrevnia     after you         52%",
+  ])
+}
+
+test "each victim takes one apology, and the betrayals stay in the season's table" {
+  lines: List<Text> = [
+    "accept c", "accept g", "done", "skip", "give c 1", "give g 2", "announce", "skip", "",
+  ]
+  apologies: List<Text> = ["Apologize Cal", "apologize c", "apologize g"]
+  expect_in_order(shown_for(3, 2, (lines + apologies).join(";")), [
+    "\nCalmora now trusts you 35%.\n\nYou have no deals, and no offers.\n",
+    "\nYou've already apologized to them.\n\n> offer COUNTRY GIVE GET (3 meetings left)",
+    "\nGaluria now trusts you 35%.\n",
+    "(2 meetings left)",
+  ])
+  expect last_reply(3, lines + apologies + ["season"], years: 2).cut('>').0
+    == last_reply(3, lines + ["season"], years: 2).cut('>').0
+}
+
+test "payback calls for no apology" {
+  expect_in_order(shown_for(36, 2, "accept b;done;skip;give b 1;announce;skip;;apologize b"), [
+    "Broken, as payback: promised Brisland 12, gave 1.",
+    "\nYou didn't betray them last year.\n",
+  ])
+}
+
+test "an apology needs the next year's green room, no earlier apology, and last of all a meeting" {
+  year = snubbing("d")
+  no_time: List<Text> = List.filled(4, "borrow b 8")
+  cases: List<(List<Text>, Text, Text)> = [
+    (year[..4], "d", "You can't do that just now."),
+    (year[..5], "d", "You can't do that just now."),
+    (year + to_the_draft, "d", "You can't do that just now."),
+    (year + no_time, "b", "You didn't betray them last year."),
+    (year + ["apologize d"] + no_time, "d", "You've already apologized to them."),
+    (year + no_time, "d", "There's no time for another meeting."),
+    (year + no_time + to_next_year, "d", "You didn't betray them last year."),
+    (year + ["apologize d"] + to_next_year, "d", "You didn't betray them last year."),
+  ]
+  for (lines, rival, expected) in cases {
+    reply = last_reply(4, ["accept d"] + lines + ["apologize {rival}"], years: 3)
+    expect reply.lines()[0] == expected
+  }
+}
+
+test "an apology can take trust past 50, and a lost favor stays lost" {
+  earlier = "lend e 12;{show};;offer e 12 8;{show}"
+  shown =
+    shown_for(13, 4, "{earlier};;offer e 12 8;done;skip;give e 1;announce;skip;;apologize e;{show}")
+  (_, some(later)) = shown.cut_text("Elvany no longer owes") else panic("no favor was lost")
+  expect_in_order(later, ["\nElvany      before you         44%", "\nElvany now trusts you 64%.\n"])
+  expect not later.contains(" owes") and not later.contains("Favor")
+}
+
+test "an apology can follow a deal, and each year's broken loan can have its own" {
+  breach = "done;skip;give h 8;announce;skip"
+  shown = shown_for(6, 3, "lend h 10;{breach};;lend h 10;apologize h;{breach};;apologize h")
+  expect_in_order(shown, [
+    "\nHalveth now trusts you 40%.\n\nLoan to Halveth: you give 10.\n",
+    "\nHalveth     after you          10%",
+    "\nHalveth now trusts you 30%.\n",
+  ])
+}
+
+test "a betrayal and an apology never win more trust than keeping the promise does" {
+  // Brisland's trust is down to 20, and then the player betrays Calmora, and perhaps Brisland too.
+  lines = ["offer b 12 8"] + snubbing("b") + ["offer b 12 8", "offer c 12 8"] + to_the_draft
+  so_far = lines.join(";")
+  fair = shown_for(1, 5, "{so_far};give c 2;give b 12;announce;skip;")
+  foul = shown_for(1, 5, "{so_far};give c 2;give b 1;announce;skip;;apologize b")
+  expect_in_order(fair, ["=== Year 3", "\nBrisland    before you         15%"])
+  expect_in_order(foul, [
+    "=== Year 3",
+    "\nBrisland    before you          0%",
+    "\nBrisland now trusts you 15%.\n",
+  ])
+}
+
+test "a broken favor can be apologized for" {
+  lines = ["borrow c 12"] + to_next_year + snubbing("c") + ["apologize c"]
+  shown = shown_for(10, 5, lines.join(";"))
+  expect_in_order(shown, ["It was a favor.", "\nCalmora now trusts you 40%.\n"])
 }

@@ -184,3 +184,14 @@ pub fn GreenRoom.accept(edit self, edit season: Season, partner: Country) {
   at = @offers.find_where(offer => offer.partner == partner) else fail Mistake.no_offer
   season.agree(@offers.remove(at))
 }
+
+// Spends a meeting on making up with a rival that the player betrayed last year. Its offer stands.
+pub fn GreenRoom.apologize(edit self, edit season: Season, player: Country, rival: Country) {
+  grudge = season.trust.grudge(rival, player)
+  if grudge == :unwronged { fail Mistake.no_betrayal }
+  if grudge == :forgiven { fail Mistake.second_apology }
+  if @meetings_left == 0 { fail Mistake.no_meetings }
+
+  @meetings_left -= 1
+  season.apologize(player, rival)
+}

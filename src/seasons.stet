@@ -38,8 +38,9 @@ pub type Season {
   temperaments: [Temperament; country_count],
   rng: Rng,
 }
-  // Only a jury that speaks changes anyone's trust or record.
-  claim every method except [announce] { @trust == old @trust and @records == old @records }
+  // Only a jury that speaks changes anyone's record, and only that or an apology changes any trust.
+  claim every method except [announce] { @records == old @records }
+  claim every method except [announce, apologize] { @trust == old @trust }
   // No favor is still waiting in the last year, and no loan is made that could leave one.
   claim @year <= @years
   claim @year < @years or @favors.is_empty()
@@ -97,6 +98,12 @@ pub fn Season.agree(edit self, deal: Deal) {
   claim @has_only_dealt_since(old self) and @contest.deals == old @contest.deals + [deal]
 
   @contest.agree(deal)  // allow(slow-guard): a contest has at most one deal for each pair
+}
+
+pub fn Season.apologize(edit self, cheat: Country, victim: Country) {
+  proved require @trust.grudge(victim, cheat) is :held(_)
+
+  @trust.forgive(victim, cheat)
 }
 
 pub fn Season.announce(edit self, ballot: Ballot) {
