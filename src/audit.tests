@@ -5,7 +5,12 @@ const names: [Text; 8] = [
 ]
 
 // One announcement. Each verdict has its heading, the partner and the points that were promised.
-type Speech { jury: Text, points: Map<Text, Int> = Map(), verdicts: List<(Text, Text, Int)> = [] }
+type Speech {
+  jury: Text,
+  points: Map<Text, Int> = Map(),
+  verdicts: List<(Text, Text, Int)> = [],
+  took_apology: Bool,  // from the player, in that year's green room
+}
 
 fn words_of(line: Str) -> List<Text> {
   line.replace(" (you)", "").words().map(word => Text(word.trim_chars(punctuation)))
@@ -20,7 +25,8 @@ fn speeches_in(year: Str) -> List<Speech> {
   for paragraph in year.split_text("\n\n") {
     if not paragraph.contains(" jury: ") { continue }
     lines = paragraph.lines().filter(line => not line.starts_with(">")).map(line => words_of(line))
-    var speech = Speech { jury: lines[0][2] }
+    jury = lines[0][2]
+    var speech = Speech { jury, took_apology: year.contains("{jury} now trusts you") }
     for pair in lines[2].chunks(2) { speech.points[pair[0]] = number(pair[1]) }
     speech.points[lines[3][8]] = number(lines[3][4])
     for line in lines[4..] {
@@ -239,29 +245,53 @@ fn check_last_lines(transcript: Str, player: Str, history: History) {
     }
 }
 
-// Works out a rival's trust in the player from the start, by the rules in NOTES.md.
-fn trust_in(player: Str, rival: Str, history: [List<Speech>]) -> Int {
-  var level = 50
-  for speeches in history {
-    speech = speech_of(player, speeches)
-    heading =
-      speech.verdicts.first_where(verdict => verdict.1 == rival).map(verdict => verdict.0) else ""
-    level -= 5 * speech.count("BROKEN")
-    if heading == "BROKEN" { level -= 25 }
-    if heading == "Broken as payback" { level -= 10 }
-    if speech.count("BROKEN") == 0 {
-      if heading == "Kept" { level += 12 }
-      if heading == "" and level < 50 { level = min(level + 10, 50) }
-    }
+// Returns the heading of the verdict on a promise to this partner, or "" if none was made.
+fn Speech.heading_for(self, partner: Str) -> Text {
+  @verdicts.first_where(verdict => verdict.1 == partner).map(verdict => verdict.0) else ""
+}
 
-    level = level.clamp(0, 100)
+// Works out a rival's trust in the player in the green room after these years, by the rules in
+// NOTES.md.
+fn trust_in(player: Str, rival: Str, history: [List<Speech>], took_apology: Bool) -> Int {
+  last = history.last() else return 50
+  before = trust_before_last_show(player, rival, history)
+  own = speech_of(player, last)
+  level = trust_after(before, own.heading_for(rival), own.count("BROKEN"))
+  if not took_apology { return level }
+  min(level + 20, trust_after(before, "Kept", own.count("BROKEN") - 1))
+}
+
+fn trust_before_last_show(player: Str, rival: Str, history: [List<Speech>]) -> Int {
+  last = history.size - 1
+  trust_in(player, rival, history[..last], speech_of(rival, history[last]).took_apology)
+}
+
+fn trust_after(before: Int, heading: Str, betrayals: Int) -> Int {
+  var level = before - 5 * betrayals
+  if heading == "BROKEN" { level -= 25 }
+  if heading == "Broken as payback" { level -= 10 }
+  if betrayals == 0 {
+    if heading == "Kept" { level += 12 }
+    if heading == "" and level < 50 { level = min(level + 10, 50) }
   }
 
-  level
+  level.clamp(0, 100)
+}
+
+// Each apology is to a different victim of the year before, and gives the right figure.
+fn check_apologies(year: Str, player: Str, earlier: History) {
+  apologies = lines_with(year, " now trusts you ").map(line => (line[0], number(line[4])))
+  expect Set.of(apologies.map(apology => apology.0)).size == apologies.size
+  for (rival, level) in apologies {
+    expect earlier.last() is some(last) and speech_of(player, last).heading_for(rival) == "BROKEN"
+    expect level == trust_in(player, rival, earlier, took_apology: true)
+  }
 }
 
 // `earlier` has the years before this one.
-fn check_green_room(rows: [List<Text>], speeches: [Speech], player: Str, earlier: History) {
+fn check_green_room(year: Str, speeches: [Speech], player: Str, earlier: History) {
+  rows = last_table(year, "Trusts you")[..7]
+  below_table = year.split_text("Trusts you").last() else panic("there's no green room")
   juries = speeches.map(speech => speech.jury)
   expect rows.map(row => row[0]) == juries.filter(jury => jury != player)
   before_player = juries[..juries.find(player) else panic("the player never spoke")]
@@ -269,13 +299,16 @@ fn check_green_room(rows: [List<Text>], speeches: [Speech], player: Str, earlier
     rival = row[0]
     expect row[1] == if before_player.has(rival) { "before" } else { "after" }
     level = number(row[3].trim_suffix("%"))
-    expect level == trust_in(player, rival, earlier)
+    took_apology =
+      speech_of(rival, speeches).took_apology and not below_table.contains("{rival} now trusts you")
+    expect level == trust_in(player, rival, earlier, took_apology)
     expect number(row[4]) == verdict_count(rival, "Kept", earlier)
     expect number(row[5]) == verdict_count(rival, "BROKEN", earlier)
 
-    // Whatever the amounts are, trust doesn't rise over a year in which the player betrayed anyone.
+    // Whatever the amounts are, trust doesn't rise over a year in which the player betrayed anyone,
+    // unless it then apologizes.
     if earlier.last() is some(last) and speech_of(player, last).count("BROKEN") > 0 {
-      expect level <= trust_in(player, rival, earlier[..earlier.size - 1])
+      expect took_apology or level <= trust_before_last_show(player, rival, earlier)
     }
 
     // Those who were seen together do have a deal.
@@ -504,7 +537,8 @@ pub fn check(transcript: Str, player: Str, year_count: Int) {
     check_scoreboard(last_table(year, "Scoreboard"), speeches)
     check_running_totals(year, speeches, player)
     check_results(year, speeches)
-    check_green_room(last_table(year, "Trusts you")[..7], speeches, player, history)
+    check_green_room(year, speeches, player, history)
+    check_apologies(year, player, history)
     check_own_deals(year, speeches, player, one_way)
     check_still_to_speak(year, speeches, player)
     check_draft(year, speeches, player, one_way)

@@ -213,6 +213,12 @@ test "what's printed follows the rules, whichever way each loan and favor ends" 
   expect events.filter(event => not all.contains(event)) == []
 }
 
+test "what's printed follows the rules, however often the player cheats and apologizes" {
+  (game, transcript) = players.play(each(0..8), 12, :penitent)
+  audit.check(transcript, game.player.title, 12)
+  expect transcript.count("Flowers?") >= 5
+}
+
 // What a player might type in one year. Any of it may be refused.
 data Antics {
   offers: List<(Country, deals.TopMark, deals.TopMark)>,
@@ -220,6 +226,7 @@ data Antics {
   borrows: List<(Country, deals.TopMark)>,
   loans_first: Bool,
   accepts: List<Country>,
+  apologies: List<Country>,
   gives: List<(Country, ballots.Mark)>,
   ranking: List<Country>,
   noise: Text,
@@ -236,7 +243,8 @@ test "what's printed follows the rules, whatever is typed" (
     offers = antics.offers.map(((rival, gives, gets)) => "offer {rival.name} {gives} {gets}")
     loans = antics.lends.map(((rival, points)) => "lend {rival.name} {points}")
       + antics.borrows.map(((rival, points)) => "borrow {rival.name} {points}")
-    dealing = (if antics.loans_first { loans + offers } else { offers + loans })
+    dealing = antics.apologies.map(rival => "apologize {rival.name}")
+      + (if antics.loans_first { loans + offers } else { offers + loans })
       + antics.accepts.map(rival => "accept {rival.name}")
     voting = antics.gives.map(((rival, mark)) => "give {rival.name} {mark}")
       + ["rank {antics.ranking.map(rival => rival.name).join(" ")}"]

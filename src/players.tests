@@ -8,7 +8,8 @@ import ./green_room { GreenRoom }
 
 // A greedy player oversells every year. An opportunist does so only in the last two years, and only
 // if it speaks late. A banker lends and borrows, and oversells to those with whom it has a favor.
-pub type Strategy = aloof | honest | greedy | opportunist | banker
+// A penitent is greedy, but first apologizes to its victims.
+pub type Strategy = aloof | honest | greedy | opportunist | banker | penitent
 
 pub fn country_for(seed: Int) -> Country { Country.all[seed.floor_mod(8)] }
 
@@ -27,6 +28,7 @@ fn next_line(current: Game, strategy: Strategy) -> Text {
   match current.phase {
     :dealing(_) if strategy == :aloof => "done"
     :dealing(room) if strategy == :banker => bank(current, room)
+    :dealing(room) if strategy == :penitent => repent(current, room)
     :dealing(room) => {
       has_chance =
         current.season.years_left() < 2 and current.season.contest.turn_of(current.player) >= 4
@@ -81,4 +83,11 @@ fn bank(current: Game, room: GreenRoom) -> Text {
   if season.has_favor_between(player, rival) { return "offer {rival.name} 12 8" }
   is_stronger = season.lineup.song_of(rival).buzz > season.lineup.song_of(player).buzz
   "{if is_stronger { "lend" } else { "borrow" }} {rival.name} {top_marks[room.meetings_left % 3]}"
+}
+
+fn repent(current: Game, room: GreenRoom) -> Text {
+  (trust, player) = (current.season.trust, current.player)
+  victims = player.others().filter(rival => trust.grudge(rival, player) is :held(_))
+  if room.meetings_left > 0 and victims.first() is some(victim) { return "apologize {victim.name}" }
+  haggle(current, room, oversells: true)
 }
