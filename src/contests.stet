@@ -184,6 +184,10 @@ pub spec fn Contest.falls_short(self, deal: Deal) -> Bool {
   }
 }
 
+pub spec fn Contest.has_betrayed(self, cheat: Country, victim: Country) -> Bool {
+  @promise_to(cheat, victim) is some(deal) and @outcome(deal) == :betrayal
+}
+
 pub fn Contest.total(self, country: Country) -> Int {
   @ballots.sum(ballot => Int(ballot.points_for(country)))
 }

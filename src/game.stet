@@ -21,6 +21,12 @@ pub type Game {
 }
   // The offers on the table are to the player, from rivals that have no deal with it yet.
   claim if @phase is :dealing(room) { room.is_for(@player) and room.is_open_in(@season.contest) }
+  // The green room closes before any jury speaks.
+  claim if @phase is :dealing(_) { @season.contest.ballots.is_empty() }
+  // Rivals never apologize.
+  claim every holder: Country, subject: Country {
+    subject == @player or @season.trust.grudge(holder, subject) != :forgiven
+  }
   // Rivals have no loans or favors among themselves.
   claim every deal in @season.contest.deals {
     deal.kind == :swap or deal.giver == @player or deal.partner == @player
@@ -131,8 +137,14 @@ fn Game.perform(edit self, command: Command) -> Text {
     }
   }
 
-  // Only that or an apology changes the trust in the player.
+  // Only that or an apology changes the trust in the player, or the grudges against it.
   claim command is :announce | :apologize(_) or @has_same_reputation_as(old self)
+
+  // An apology is taken just when it's allowed, and does nothing but mend that rival's trust.
+  claim if command is :apologize(rival) {
+    succeeds == (old self).may_apologize_to(rival)
+      and (fails or @has_only_apologized_since(old self, rival))
+  }
 
   // Making a deal changes nobody's trust.
   claim if command is :offer(_, _, _) | :lend(_, _) | :borrow(_, _) | :accept(_) {
@@ -154,12 +166,7 @@ fn Game.perform(edit self, command: Command) -> Text {
       @phase = :dealing(room)
       briefings.reply(partner, :agreed) + @show_room(room)
     }
-    :apologize(rival) => {
-      var room = @room_for([rival])
-      room.apologize(edit @season, @player, rival)
-      @phase = :dealing(room)
-      briefings.forgiveness(@season, rival, @player) + @show_room(room)
-    }
+    :apologize(rival) => @apologize(rival)
     :done => {
       _ = @room_for([])
       bargaining.finish_dealing(edit @season, @player)
@@ -221,8 +228,27 @@ spec fn Game.has_kept_silent_since(self, earlier: Game) -> Bool {
 
 spec fn Game.has_same_reputation_as(self, earlier: Game) -> Bool {
   every holder: Country {
-    @season.trust.level(holder, @player) == earlier.season.trust.level(holder, @player)
+    @season.trust.agrees_with(earlier.season.trust, holder, @player)
   }
+}
+
+// Says that the player has a meeting left, betrayed this rival last year, and hasn't apologized.
+spec fn Game.may_apologize_to(self, rival: Country) -> Bool {
+  @phase is :dealing(room)
+    and room.meetings_left > 0
+    and @season.recent.last() is some(last_year)
+    and last_year.has_betrayed(@player, rival)
+    and @season.trust.grudge(rival, @player) != :forgiven
+}
+
+// Says that one meeting has been spent, that this rival has forgiven the player, and no more.
+spec fn Game.has_only_apologized_since(self, earlier: Game, rival: Country) -> Bool {
+  earlier.phase is :dealing(before)
+    and @phase is :dealing(room)
+    and room.meetings_left == before.meetings_left - 1
+    and room.offers == before.offers
+    and @season.is_alike_but_for_trust(earlier.season)
+    and @season.trust.has_only_forgiven_since(earlier.season.trust, rival, @player)
 }
 
 // Returns the green room, if the player may now deal with these countries.
@@ -238,6 +264,20 @@ fn Game.propose_loan(edit self, partner: Country, gives: Promised, gets: Promise
   answer = room.propose_loan(edit @season, loan)
   @phase = :dealing(room)
   briefings.reply(partner, answer) + @show_room(room)
+}
+
+fn Game.apologize(edit self, rival: Country) -> Text {
+  claim succeeds == (old self).may_apologize_to(rival)
+  claim if succeeds {
+    @has_only_apologized_since(old self, rival)
+  } else {
+    identical(self, old self)
+  }
+
+  var room = @room_for([rival])
+  room.apologize(edit @season, @player, rival)
+  @phase = :dealing(room)
+  briefings.forgiveness(@season, rival, @player) + @show_room(room)
 }
 
 fn Game.show_room(self, room: GreenRoom) -> Text {
@@ -259,6 +299,8 @@ fn Game.show_draft(edit self, ballot: Ballot) -> Text {
 }
 
 fn Game.open_year(edit self) -> Text {
+  proved require @season.contest.ballots.is_empty()
+
   @phase = :dealing(GreenRoom.open(edit @season, @player))
   @view()
 }

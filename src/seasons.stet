@@ -10,7 +10,7 @@ import ./deals { Deal, Outcome }
 import ./favors { Favor }
 import ./songs { Lineup }
 import ./temperaments { Temperament, temperament_deck }
-import ./trust { Conduct, Trust, revised }
+import ./trust { Conduct, Trust, grudge_for, revised }
 
 pub type Years = Int where it >= 1
 
@@ -47,6 +47,19 @@ pub type Season {
   claim @year < @years or every deal in @contest.deals { deal.kind != :loan }
   // Favors come and go only when a jury speaks or a year begins.
   claim every method except [announce, begin_next_year] { @favors == old @favors }
+  // A contest is the latest finished one from its last ballot until the next contest's.
+  claim @contest.ballots.size < 8 or @recent.last() == @contest
+  claim @contest.ballots.size == 8 or @recent.is_empty() == (@year == 1)
+  claim every method { @contest.ballots.size == 8 or @recent == old @recent }
+  // There's a grudge, held or forgiven, for just the betrayals in each jury's latest ballot.
+  claim every victim: Country, cheat: Country {
+    (@trust.grudge(victim, cheat) != :unwronged)
+      == if @contest.turn_of(cheat) < @contest.ballots.size {
+        @contest.has_betrayed(cheat, victim)
+      } else {
+        @recent.last() is some(last_year) and last_year.has_betrayed(cheat, victim)
+      }
+  }
 
 pub fn Season.new(seed: Int, years: Years) -> Season {
   claim every holder: Country, subject: Country { result.trust.level(holder, subject) == 50 }
@@ -102,6 +115,8 @@ pub fn Season.agree(edit self, deal: Deal) {
 
 pub fn Season.apologize(edit self, cheat: Country, victim: Country) {
   proved require @trust.grudge(victim, cheat) is :held(_)
+  claim @is_alike_but_for_trust(old self)
+  claim @trust.has_only_forgiven_since(old @trust, victim, cheat)
 
   @trust.forgive(victim, cheat)
 }
@@ -118,6 +133,16 @@ pub fn Season.announce(edit self, ballot: Ballot) {
         revised(was, holder, conduct_of(@contest, subject))
       } else {
         was
+      }
+  }
+
+  // So are the grudges against it, which is how its earlier betrayals lapse.
+  claim every holder: Country, subject: Country {
+    @trust.grudge(holder, subject)
+      == if subject == ballot.jury {
+        grudge_for((old @trust).level(holder, subject), holder, conduct_of(@contest, subject))
+      } else {
+        (old @trust).grudge(holder, subject)
       }
   }
 

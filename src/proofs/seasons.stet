@@ -18,6 +18,11 @@ pub proof fn breaking_more_never_earns_trust(
     foul.trust.level(holder, worse.jury) <= fair.trust.level(holder, better.jury)
   }
 
+  // That's still so after any apology that the ballots allow.
+  claim if after(season, better) returns fair and after(season, worse) returns foul {
+    foul.trust_after_apology(holder, worse.jury) <= fair.trust_after_apology(holder, better.jury)
+  }
+
   if after(season, better) returns fair and after(season, worse) returns foul {
     level = season.trust.level(holder, better.jury)
     conduct = conduct_of(fair.contest, better.jury)
@@ -28,7 +33,12 @@ pub proof fn breaking_more_never_earns_trust(
     }
 
     trust.betrayal_never_pays(holder, level, conduct, level, worse_conduct)
+    trust.forgiven_betrayal_never_pays(holder, level, conduct, level, worse_conduct)
   }
+}
+
+spec fn Season.trust_after_apology(self, holder: Country, subject: Country) -> Int {
+  @trust.grudge(holder, subject).level_after_apology(@trust.level(holder, subject))
 }
 
 spec fn breaks(contest: Contest, ballot: Ballot, partner: Country) -> Bool {
