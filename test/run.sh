@@ -33,6 +33,18 @@ due=$(awk '/^=== Year/ { year = $3 } /^Favor / { print year, $3 }' out | sort -u
 test "$earned" -gt 100
 test "$earned" = "$((lost + due))"
 
+# So does one of betrayals and apologies. Each betrayal before the last year is forgiven, once.
+year=0
+while [ "$year" -lt 500 ]; do
+  printf 'apologize b\noffer b 12 8\napologize b\ndone\nskip\ngive b 1\nannounce\nskip\n\n'
+  year=$((year + 1))
+done | "$PROGRAM" --seed 2 --years 500 > out
+grep -q 'The season goes to' out
+test -z "$(awk 'length > 80' out)"
+betrayals=$(sed '/^=== Year 500 /q' out | grep -c '^  Ardovia (you) promised Brisland')
+test "$betrayals" -gt 100
+test "$betrayals" = "$(grep -c '^Brisland now trusts you' out)"
+
 # The prompt arrives while the input is still open, even through a pipe.
 mkfifo keys screen
 timeout 60 "$PROGRAM" < keys > screen &
