@@ -17,6 +17,7 @@ rival trusts you. A country's initial is enough to name it, in play or for `--co
 |-|-|-|
 | In the green room | `offer c 12 10` | promise Calmora at least 12, for at least 10 back. You have four meetings a year |
 | | `lend c 12`, `borrow c 12` | promise Calmora at least 12 for nothing back this year, or ask that of it. Each costs a meeting |
+| | `apologize c` | make up with Calmora, if you betrayed it last year. It costs a meeting |
 | | `accept c` | take an offer or a counteroffer, which costs no meeting |
 | | `done` | start the show |
 | While you watch | an empty line, or `skip` | hear the next jury, or all of them up to yours or the results |
@@ -32,6 +33,13 @@ if it trusts you 50% or more and has the mark to spare. When a loan is kept, its
 favor of the points promised. That becomes a promise in the first later year when the lender's song
 has three stars or more, or else in the last year. A lender that betrays its debtor before then
 loses the favor. Breaking a loan or a favor is always a betrayal.
+
+You can apologize once to each rival that your jury betrayed in the year just before, over a deal, a
+loan or a favor. Payback doesn't count. Its trust in you rises by 20 at once, even past 50, but
+never past what keeping that promise would have left. That limit only matters if the betrayal left
+its trust at 0. An apology isn't a deal, so it can come before or after one, and the rival's offer
+stays on the table. The betrayal stays in the season's table, and a lost favor stays lost. Rivals
+never apologize.
 
 When your jury is called, a table above your draft shows the juries that are still to speak, and
 the rivals that each has a deal with.
@@ -59,12 +67,16 @@ Proved:
 - **The show.** Each total starts at 0 and rises by just what's announced. Within a year no points
   are taken back, and no deal is dropped.
 - **Trust.** When a jury betrays anyone, everyone's trust in it falls, unless it's 0 already. An
-  announcement changes no trust in any other country, and dealing or a new year changes none at all.
+  announcement changes no trust in any other country, and a deal or a new year changes none at all.
+- **Apologies.** One is taken exactly when you're in the green room with a meeting left, betrayed
+  that rival in the contest just before, and haven't yet apologized for it. It uses one meeting,
+  raises that rival's trust in you as described above, and changes nothing else. Rivals make none.
 - **All else equal.** Take two seasons that differ only in one jury's ballot, where the second
   breaks every promise that the first does. Once that jury has spoken, nobody trusts it more in the
-  second. For later years, the proof is only of the rule that revises trust: from a lower level, the
-  same or worse conduct never leads to a higher one. It doesn't follow two seasons whose deals then
-  differ.
+  second, and that's still so if it apologizes in each season where it can. For later years, the
+  proof is only of the rules that revise trust: from a lower level, the same or worse conduct never
+  leads to a higher one, before such apologies or after. It doesn't follow two seasons whose deals
+  then differ.
 - **Bargaining.** When a rival decides whether to swap points, the only trust that counts is
   its own in that partner, and less of it never turns a refusal into a deal. It refuses for distrust
   exactly when it would pay first and that trust is under 25, and then it opens with no offer
@@ -77,8 +89,8 @@ Proved:
 - **Your name.** You start with no deals or favors. You get a deal only by `offer`, `lend` or
   `borrow`, on those terms, by `accept`, on the terms of that rival's one offer, or when a favor
   falls due. Your jury speaks only on `announce`, which reads out your draft as it stands, and no
-  other command changes the trust in you. A line does just what its command does. Reading a line as
-  a command is only tested.
+  other command but `apologize` changes the trust in you. A line does just what its command does.
+  Reading a line as a command is only tested.
 - **Mistakes.** A line that can't be read or carried out changes nothing, and nor does `look`,
   `season` or `help`.
 - **Crowns.** They're earned when the last jury has spoken, in the amounts above. More points in a
@@ -97,10 +109,13 @@ Only tested:
   announcements what the verdicts, scoreboards, drafts, trust in you, season tables, blocs and last
   lines should say. It also checks the green room's speaking order, both halves of your deals, the
   table of those still to speak, and that every deal between rivals is shown before you vote. It
-  keeps its own books of favors, and checks where they're listed, earned, lost and brought due.
-- The order of the mistakes for a loan, and which excuse is given by a rival that trusts you.
+  keeps its own books of favors, and checks where they're listed, earned, lost and brought due. It
+  checks who takes each apology, and the figure that's printed.
+- The order of the mistakes for a loan or an apology, and which excuse for refusing a loan is given
+  by a rival that trusts you.
 - That the lines fit 80 columns.
-- The amounts by which trust changes, and that each of a jury's promises gets a printed verdict.
+- The amounts by which a ballot changes trust, and that each of a jury's promises gets a printed
+  verdict.
 - How rivals choose partners, pick among counteroffers and vote, that they deal at all, and that
   only the sly oversell.
 - Which promises your first draft keeps, and what `give` and `rank` do to it.
