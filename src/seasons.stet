@@ -271,7 +271,9 @@ pub fn Season.begin_next_year(edit self) {
   due = @favors.filter(favor => favor.is_due(@lineup, is_last_year))
   @favors.retain(favor => not favor.is_due(@lineup, is_last_year))
   for at, favor in due {
-    invariant @contest.deals == due[..at].map(each => each.as_deal())
+    invariant every earlier in due[..at] {
+      @contest.deal_between(earlier.debtor, earlier.lender) == earlier.as_deal()
+    }
 
     @contest.agree(favor.as_deal())  // allow(slow-guard): a pair has one favor at most
   }
