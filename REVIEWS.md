@@ -1,0 +1,54 @@
+# Reviews
+
+## 2027-01-07, at 9d9f0d7
+Two small bugs, both against NOTES.md. I saw no crash, no wrong score or verdict, and no breach of
+SPEC.md's three rules as NOTES.md reads them.
+
+### What I tried
+- 6,000 random seasons (31,404 years) on the built game, mixing swaps, loans, favors and apologies.
+  A separate model checked the ballots, verdicts, trust in the player, meetings, favors, order of
+  mistakes, crowns and line widths. They all agreed.
+- 1,584 pairs of seasons that differ in one ballot, where the second breaks more promises. No rival
+  trusted the player more in the second, before an apology or after.
+- Commands typed twice or at the wrong moment, CR LF, tabs, commas, NUL, bad UTF-8, no last newline,
+  a 100 MB line, and options at and past their limits.
+- A 10,000-year season of loans, betrayals and apologies, which took 16 s.
+
+### Bugs
+Below, `/` separates the lines that are typed, and `next` is the same as an empty line.
+
+**1. The player's "unused" temperament changes the game, in a year when the player owes a favor.**
+- Input: `--seed 81 --years 2`, then `borrow g 12 / done / skip / announce / skip / next`.
+- Right answer: the same green room whichever temperament the player was dealt, since NOTES.md says
+  "the one that you get is unused".
+- What it did: under `Favor to Galuria: you give 12.` it shows
+  `Offer from Calmora: you give 12, they give 8.` The player was dealt sly here. In a scratch copy
+  that changed only the player's card, to loyal, that offer isn't made. With `--seed 140` and the
+  same lines, the card also changes a deal between rivals: Brisland is seen with Fjorden if the
+  player is sly, and with Calmora if loyal.
+- In the random seasons, when the player owed a 12, rivals that spoke earlier opened by asking for
+  that 12 in 29 of 35 offers to a sly player, and in none of 60 offers to any other.
+
+**2. `--help` doesn't fit 80 columns.**
+- Input: `tmp/main --help`, on a terminal that's 80 columns wide.
+- Right answer: no line over 80, since NOTES.md says "What the game prints fits an 80-column
+  terminal".
+- What it did: three of its seven lines are 84, 85 and 109 columns wide. The refusal of a bad
+  `--country` is 121. Every line printed in play did fit.
+
+### For the owner to decide
+These follow from NOTES.md's open question and its reading of rule 3. The first two start with
+`--seed 0 --years 4`, and two years of `offer b 12 8 / done / skip / give b 1 / announce / skip /
+next`, which leave Brisland's trust at 0.
+- **An apology can use a meeting and gain nothing, where the ticket promises 20.** Go on with
+  `lend b 8 / offer c 12 8 / done / skip / give b 1 / give c 2 / announce / skip / next /
+  apologize b`. Brisland says "Flowers? Well, it's a start.", and then "Brisland now trusts you 0%."
+  The player isn't told beforehand that this one would be wasted. In the random seasons, 127 of
+  5,293 apologies gained less than 20, and 12 of those gained nothing.
+- **A betrayal and an apology can leave more trust than promising nothing.** Go on instead with
+  `lend b 8 / done / skip / give b 1 / announce / skip / next / apologize b`. Brisland trusts you
+  12%. Without the loan and the apology, it's 10%. So the limit on apologies only makes them no
+  better than keeping the promise. Is that all that "never trusts you more after a betrayal" means?
+- **They can also leave more trust than payback.** From 25, the trust rules give 15 after paying
+  back a cheat, which can't be apologized for, and 20 after a betrayal and an apology. I saw this by
+  calling the rules, and not in a played season.
