@@ -54,10 +54,10 @@ Proved:
   own country.
 - **Promises.** A promise is judged broken exactly when its jury has announced fewer points than it
   promised. It's excused as payback exactly when the partner spoke earlier and broke the other half.
-- **Loans.** A rival borrows exactly when its buzz is higher than yours. It lends exactly when it
-  trusts you 50 or more, wouldn't oversell and has the lower buzz. Counting what's oversold is only
-  tested. Asking uses a meeting and ends that rival's offer, with no counteroffer. There's no loan
-  in the last year, between two rivals, or while the pair has a favor.
+- **Loans.** A rival takes your loan exactly when its buzz is higher than yours. It lends exactly
+  when it trusts you 50% or more, has the mark to spare and has the lower buzz. Asking uses a
+  meeting and ends that rival's offer, with no counteroffer. There's no loan in the last year,
+  between two rivals, or while the pair has a favor.
 - **Favors.** A favor arises exactly when a loan is kept, for the points promised. It's lost exactly
   when its lender betrays the debtor before it's due. Otherwise it becomes the debtor's promise of
   those points, once, at the start of the first later year when the lender has three stars or more,
@@ -71,33 +71,34 @@ Proved:
 - **Apologies.** One is taken exactly when you're in the green room with a meeting left, betrayed
   that rival in the contest just before, and haven't yet apologized for it. It uses one meeting,
   raises that rival's trust in you as described above, and changes nothing else. Rivals make none.
-- **All else equal.** Take two seasons that differ only in one jury's ballot, where the second
-  breaks every promise that the first does. Once that jury has spoken, nobody trusts it more in the
-  second, and that's still so if it apologizes in each season where it can. For later years, the
-  proof is only of the rules that revise trust: from a lower level, the same or worse conduct never
-  leads to a higher one, before such apologies or after. It doesn't follow two seasons whose deals
-  then differ.
-- **Bargaining.** When a rival decides whether to swap points, the only trust that counts is
-  its own in that partner, and less of it never turns a refusal into a deal. It refuses for distrust
-  exactly when it would pay first and that trust is under 25, and then it opens with no offer
-  either. While you have a meeting left, an `offer` that's at least as good for it as its own on the
-  table becomes a deal. The green room passes on its decision about any other terms, and a
-  counteroffer is one that it would agree to at that moment.
+- **All else equal.** A ballot that breaks the same promises as another, and more, never leaves
+  anyone trusting its jury more. That's still so if you apologize wherever you can. But a betrayal
+  and an apology can leave more trust than payback would, or than promising nothing.
+- **Later years.** Starting a year with less of a rival's trust never leaves you with more of it,
+  given the same deals, verdicts and apologies. This doesn't cover a whole season, since a betrayal
+  can change the deals and verdicts that follow.
+- **Bargaining.** When a rival judges a proposed swap, the only trust that counts is its own in that
+  partner, and less of it never turns a refusal into a deal. It refuses for distrust exactly when it
+  would pay first and that trust is under 25%, and then it opens with no offer either.
+- **Offers.** While you have a meeting left, terms that are at least as good for a rival as its
+  offer on the table become a deal. It judges any other terms afresh, and counters only with terms
+  that it would agree to at that moment.
 - **Who's still to speak.** When your jury is called, the juries picked for the table are exactly
   the rivals that haven't spoken. The partners picked for a rival, there and in the green room, are
   exactly the other rivals that it has a deal with. Printing them, and their order, is only tested.
 - **Your name.** You start with no deals or favors. You get a deal only by `offer`, `lend` or
   `borrow`, on those terms, by `accept`, on the terms of that rival's one offer, or when a favor
   falls due. Your jury speaks only on `announce`, which reads out your draft as it stands, and no
-  other command but `apologize` changes the trust in you. A line does just what its command does.
-  Reading a line as a command is only tested.
+  other command but `apologize` changes the trust in you.
 - **Mistakes.** A line that can't be read or carried out changes nothing, and nor does `look`,
   `season` or `help`.
 - **Crowns.** They're earned when the last jury has spoken, in the amounts above. More points in a
   contest earn more crowns, and level points earn the same. A country is first in the season exactly
   when none has more crowns. That the last lines name it is only tested.
 
-The proofs are about calls that return. That the game never crashes is only tested.
+Two things that these rules rely on are only tested. One is that the game never crashes. The other
+is that a line you type reaches the right rule: reading it as a command, and passing a loan, an
+`accept` or an offer of other terms on to the rival.
 
 Checked as it runs: that the drawn order has each country once, that a jury speaks only on its turn,
 and that a deal is made before the show, by two countries that have none. Given those checks, it's
@@ -113,11 +114,12 @@ Only tested:
   checks who takes each apology, and the figure that's printed.
 - The order of the mistakes for a loan or an apology, and which excuse for refusing a loan is given
   by a rival that trusts you.
-- That the lines fit 80 columns.
+- That the lines printed in play fit 80 columns.
+- Counting whether a country has a mark to spare, or has promised more than it owns.
 - The amounts by which a ballot changes trust, and that each of a jury's promises gets a printed
   verdict.
 - How rivals choose partners, pick among counteroffers and vote, that they deal at all, and that
   only the sly oversell.
 - Which promises your first draft keeps, and what `give` and `rank` do to it.
 - That the order is drawn fairly, and again each year.
-- The balance between honest play and cheating, in seasons without loans.
+- The balance between honest play and cheating, in seasons without loans or apologies.
