@@ -726,3 +726,39 @@ test "a broken favor can be apologized for" {
   shown = shown_for(10, 5, lines.join(";"))
   expect_in_order(shown, ["It was a favor.", "\nCalmora now trusts you 40%.\n"])
 }
+
+test "a rival that's cheated of a loan gives the player 1 point" {
+  expect shown_for(1144, 5, "lend g 12;done;skip;give g 1;announce;skip").contains("""
+      Ardovia 1, Calmora 2, Fjorden 4, Drevnia 6, Brisland 8, Halveth 10...
+      "And our top marks, 12 points, go to Elvany!"
+      Kept: promised Brisland 8, gave 8.
+      Kept: promised Elvany 10, gave 12.
+      On top: Halveth 46, Drevnia 39, Elvany 38. You are 8th on 12.
+    """)
+}
+
+test "a rival that's cheated of a favor gives the player 1 point, however small the shortfall" {
+  shown = shown_for(113, 2, "borrow f 12;{show};;done;skip;give f 10;announce;skip")
+  expect_in_order(shown, [
+    "\n  BROKEN: promised Fjorden 12, gave 10.\n",
+    "\n2nd jury: Fjorden\n",
+    "\n  Ardovia 1, Drevnia 2, Halveth 4, Elvany 6, Calmora 8, Brisland 10...\n",
+    "\n  BROKEN: promised Drevnia 8, gave 2.\n  On top:",
+  ])
+}
+
+test "a rival hits back for a broken loan only in that contest, and only if it's still to speak" {
+  breach = "lend d 10;done;skip;give d 8;announce;skip"
+  expect_in_order(shown_for(11, 2, "{breach};;{show}"), [
+    "\n3rd jury: Drevnia\n",
+    "\n  Ardovia 1, Halveth 2, Calmora 4, Brisland 6, Elvany 8, Galuria 10...\n",
+    "=== Year 2 of 2 ===",
+    "\n7th jury: Drevnia\n",
+    "Galuria 10...\n  \"And our top marks, 12 points, go to Ardovia!\"\n  BROKEN: promised Brisland",
+  ])
+  expect_in_order(shown_for(19, 2, breach), [
+    "\n3rd jury: Drevnia\n",
+    "\n  Galuria 1, Fjorden 2, Elvany 4, Brisland 6, Ardovia 8, Calmora 10...\n",
+    "\n  BROKEN: promised Drevnia 10, gave 8.\n",
+  ])
+}
