@@ -94,6 +94,17 @@ fn check_speeches(speeches: [Speech], one_way: [OneWay]) {
   }
 }
 
+// A rival that speaks after the player has broken a loan or a favor to it gives the player 1.
+fn check_revenge(speeches: [Speech], player: Str, one_way: [OneWay]) {
+  turn = speeches.find_where(speech => speech.jury == player) else panic("the player never spoke")
+  for later in speeches[turn + 1..] {
+    deal = one_way.first_where(each => each.receiver == later.jury) else continue
+    if total_of(later.jury, [speeches[turn]]) < deal.points {
+      expect later.points.get(player) == 1
+    }
+  }
+}
+
 fn Speech.count(self, heading: Str) -> Int { @verdicts.count(verdict => verdict.0 == heading) }
 
 fn total_of(name: Str, speeches: [Speech]) -> Int {
@@ -534,6 +545,7 @@ pub fn check(transcript: Str, player: Str, year_count: Int) {
     expect lines_with(year, " wins year ").all(line => number(line[3]) == history.size + 1)
     one_way = one_way_deals(year, player)
     check_speeches(speeches, one_way)
+    check_revenge(speeches, player, one_way)
     check_scoreboard(last_table(year, "Scoreboard"), speeches)
     check_running_totals(year, speeches, player)
     check_results(year, speeches)

@@ -32,6 +32,12 @@ pub type Game {
     deal.kind == :swap or deal.giver == @player or deal.partner == @player
   }
   claim every favor in @season.favors { favor.debtor == @player or favor.lender == @player }
+  // A rival that speaks after the player has broken a loan or a favor to it gives the player 1.
+  claim every turn, ballot in @season.contest.ballots {
+    if @season.contest.has_defaulted_before(turn, @player, ballot.jury) {
+      ballot.points_for(@player) == 1
+    }
+  }
   // The draft is the player's own, and the show is waiting for it.
   claim if @phase is :voting(draft) {
     draft.jury == @player and @season.contest.next_jury() == @player
