@@ -27,6 +27,7 @@
 9. The receiver of a loan or favor is never judged on a promise that it didn't make.
 10. I can apologize for a betrayal only once, and only in the year after it.
 11. An apology changes nothing but my meetings left and that one rival's trust in me.
+12. A rival that speaks after I've broken a loan or a favor to it gives me 1 point in that contest.
 
 ## Other rules
 - The speaking order is drawn by lot each year, before any dealing.
@@ -47,7 +48,11 @@
 - A rival whose trust in you is under 25 swaps points only if you speak before it.
 - Rivals each seek one partner before your meetings, and one more after them. They open only with
   terms that a rival in your place would take, so one that has cheated you is less likely to call.
-- A rival that you've cheated nearly always hits back, but may still pay if it loves your song.
+- A rival that you've cheated over a swap nearly always hits back, but may still pay if it loves
+  your song.
+- A rival that you've cheated over a loan or a favor, by however little, announces the ballot that
+  it likes best of those that give you 1. That gets no verdict, and binds no later year's ballot.
+  Your first draft takes no such revenge.
 - An offer or a counteroffer stands until the show starts, or until you spend a meeting on that
   rival. Proposing its own terms accepts it, for no meeting.
 - Terms in which you give at least as much as a rival's offer says, and ask no more, are agreed as

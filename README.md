@@ -46,7 +46,7 @@ the rivals that each has a deal with.
 
 Each rival is secretly loyal, shrewd or sly. It's likelier to cheat if it already has your points,
 if you're close to it on the scoreboard, or if there's no next year. If you cheat it before it
-speaks, expect it to hit back.
+speaks, expect it to hit back. For a broken loan or favor it always does, and gives you 1 point.
 
 ## What's proved, and what's tested
 Proved:
@@ -64,6 +64,8 @@ Proved:
   or of the last year. None is still waiting in the last year.
 - **One promise.** The receiver of a loan or a favor is never judged on it, and the giver's trust in
   the receiver moves as if they had no deal. Breaking one is never excused as payback.
+- **Revenge.** A rival that speaks after you've broken a loan or a favor to it gives you 1 point in
+  that contest. How it gives its other marks is only tested.
 - **The show.** Each total starts at 0 and rises by just what's announced. Within a year no points
   are taken back, and no deal is dropped.
 - **Trust.** When a jury betrays anyone, everyone's trust in it falls, unless it's 0 already. An

@@ -99,9 +99,7 @@ fn check_revenge(speeches: [Speech], player: Str, one_way: [OneWay]) {
   turn = speeches.find_where(speech => speech.jury == player) else panic("the player never spoke")
   for later in speeches[turn + 1..] {
     deal = one_way.first_where(each => each.receiver == later.jury) else continue
-    if total_of(later.jury, [speeches[turn]]) < deal.points {
-      expect later.points.get(player) == 1
-    }
+    if total_of(later.jury, [speeches[turn]]) < deal.points { expect later.points.get(player) == 1 }
   }
 }
 

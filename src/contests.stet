@@ -188,13 +188,18 @@ pub spec fn Contest.has_betrayed(self, cheat: Country, victim: Country) -> Bool 
   @promise_to(cheat, victim) is some(deal) and @outcome(deal) == :betrayal
 }
 
+// Says that this country is a party to every loan and favor.
+pub spec fn Contest.has_loans_only_with(self, country: Country) -> Bool {
+  every deal in @deals {
+    deal.kind == :swap or deal.giver == country or deal.partner == country
+  }
+}
+
 // Says that a ballot before this turn gave the victim less than the cheat's loan or favor to it.
 pub spec fn Contest.has_defaulted_before(self, turn: Int, cheat: Country, victim: Country) -> Bool {
-  @promise_to(cheat, victim) is some(deal)
-    and deal.kind != :swap
-    and any at, ballot in @ballots {
-      at < turn and ballot.jury == cheat and ballot.points_for(victim) < deal.gives
-    }
+  @promise_to(cheat, victim) is some(deal) and deal.kind != :swap and any at, ballot in @ballots {
+    at < turn and ballot.jury == cheat and ballot.points_for(victim) < deal.gives
+  }
 }
 
 pub fn Contest.total(self, country: Country) -> Int {

@@ -28,9 +28,7 @@ pub type Game {
     subject == @player or @season.trust.grudge(holder, subject) != :forgiven
   }
   // Rivals have no loans or favors among themselves.
-  claim every deal in @season.contest.deals {
-    deal.kind == :swap or deal.giver == @player or deal.partner == @player
-  }
+  claim @season.contest.has_loans_only_with(@player)
   claim every favor in @season.favors { favor.debtor == @player or favor.lender == @player }
   // A rival that speaks after the player has broken a loan or a favor to it gives the player 1.
   claim every turn, ballot in @season.contest.ballots {
@@ -325,6 +323,12 @@ fn Game.call_next_jury(edit self) -> Text {
 }
 
 fn Game.announce(edit self, ballot: Ballot) -> Text {
+  proved require if @season.contest.has_defaulted_before(
+    @season.contest.ballots.size, @player, ballot.jury,
+  ) {
+    ballot.points_for(@player) == 1
+  }
+
   owed_before = copy @season.favors
   @season.announce(ballot)
   @phase = :listening

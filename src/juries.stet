@@ -1,6 +1,7 @@
 // How a computer delegation fills in its ballot. It puts a value on each point that each country
 // might get and on each promise that it might keep, and announces the ballot that's worth the most.
 import ./ballots { Ballot, Points, scale }
+import ./contests { Contest }
 import ./countries { Country, country_count }
 import ./deals { Deal, Outcome }
 import ./seasons { Season }
@@ -16,12 +17,38 @@ const years_remembered = 3
 const value_per_point_owed = 25
 
 pub fn rival_ballot(season: Season, jury: Country) -> Ballot {
+  claim result.jury == jury
+  claim every player: Country {
+    if season.contest.has_loans_only_with(player)
+        and season.contest.has_defaulted_before(season.contest.ballots.size, player, jury) {
+      result.points_for(player) == 1
+    }
+  }
+
   best_ballot(
     jury,
     season.contest.promises_of(jury),
     singer => fondness(season, jury, singer) - threat(season, jury, singer),
     deal => value_of_keeping(season, deal),
+    snubbed: defaulter(season.contest, jury),
   )
+}
+
+// Returns the country that has broken a loan or a favor to this rival. Only the player can have, so
+// there's one at most.
+fn defaulter(contest: Contest, jury: Country) -> Country? {
+  claim every player: Country {
+    if contest.has_loans_only_with(player)
+        and contest.has_defaulted_before(contest.ballots.size, player, jury) {
+      result == player
+    }
+  }
+
+  try Country.all.first_where(other => {
+    contest.promise_to(other, jury) is some(deal)
+      and deal.kind != :swap
+      and contest.outcome(deal).is_broken
+  })
 }
 
 // Returns the player's first draft. It keeps as many promises as it can, favoring partners who
@@ -74,11 +101,13 @@ fn value_of_keeping(season: Season, deal: Deal) -> Int {
 // What it's worth to a jury to give each country the mark at each place in the scale.
 type Values = [[Int; 7]; country_count]
 
+// Returns the ballot that's worth the most, of those that give any snubbed country 1 point.
 fn best_ballot(
   jury: Country,
   deals: [Deal],
   per_point: fn(Country) -> Int,
   for_keeping: fn(Deal) -> Int,
+  snubbed: Country? = none,
 ) -> Ballot {
   var values: Values = [[0; 7]; country_count]
   for singer in jury.others() {
@@ -93,21 +122,28 @@ fn best_ballot(
     }
   }
 
-  best_from(Ballot.new(jury), 0, values).0
+  var ballot = Ballot.new(jury)
+  if snubbed is some(country) { ballot.award(country, 1) }
+  best_from(ballot, 0, values, snubbed).0
 }
 
-// Tries every way to give the marks from this place down, of which there are at most 5,040. Returns
-// the best, and what those marks are worth.
-fn best_from(ballot: Ballot, place: Int, values: Values) -> (Ballot, Int) {
+// Tries every way to give the marks from this place down, of which there are at most 5,040, and
+// leaves any snubbed country with the 1 that it has. Returns the best, and what those marks are
+// worth.
+fn best_from(ballot: Ballot, place: Int, values: Values, snubbed: Country?) -> (Ballot, Int) {
   claim result.0.jury == ballot.jury
+  claim if snubbed is some(country) and ballot.points_for(country) == 1 {
+    result.0.points_for(country) == 1
+  }
 
   mark = scale.get(place) else return (ballot, 0)
   var best: (Ballot, Int)? = none
   for singer in Country.all {
     if not 0 < ballot.points_for(singer) <= mark { continue }
+    if singer == snubbed and mark > 1 { continue }
     var tried = ballot
     tried.award(singer, mark)
-    (finished, rest) = best_from(tried, place + 1, values)
+    (finished, rest) = best_from(tried, place + 1, values, snubbed)
     value = values[Int(singer)][place] + rest
     if best is some((_, to_beat)) and value <= to_beat { continue }
     best = (finished, value)

@@ -196,3 +196,43 @@ test "the player's draft keeps a loan before a promise to a cheat" (seed: Int) {
   for jury in [cheat, borrower] { season.announce(giving(jury, player, 1)) }
   expect suggested_ballot(season, player).receiver_of(12) == borrower
 }
+
+test "a snubbed country gets 1 point, and the other marks follow the jury's wishes" (
+  jury: Country,
+  wishes: [i8; 8],
+) {
+  cheat = each(jury.others())
+  ballot = best_ballot(jury, [], singer => wishes[Int(singer)], _ => 0, snubbed: cheat)
+  expect ballot.points_for(cheat) == 1
+  expect ballot.ranking()[..6].map(singer => wishes[Int(singer)]).reversed().is_sorted()
+}
+
+test "a jury snubs a country for a broken loan, and not for a kept one or a broken swap" (
+  seed: Int,
+) {
+  (kind, mark) = (each(deals.Kind.swap, :loan), each(scale))
+  var season = Season.new(seed, 2)
+  [giver, jury, onlooker, ..] = season.contest.order
+  season.agree(Deal {
+    giver,
+    partner: jury,
+    gives: 10,
+    gets: if kind == :swap { 8 } else { 0 },
+    kind,
+  })
+
+  expect defaulter(season.contest, jury) is none
+
+  season.announce(giving(giver, jury, mark))
+  expect defaulter(season.contest, jury) == if kind == :loan and mark < 10 { giver } else { none }
+  expect defaulter(season.contest, onlooker) is none
+}
+
+test "the player's draft takes no revenge for a broken loan" (seed: Int) {
+  var season = Season.new(seed, 2)
+  [lender, player, ..] = season.contest.order
+  season.agree(one_way(:loan, lender, player, 12))
+  season.announce(giving(lender, player, 1))
+  ranking = suggested_ballot(season, player).ranking()
+  expect ranking.map(singer => -season.lineup.liking(player, singer)).is_sorted()
+}
