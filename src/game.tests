@@ -762,3 +762,20 @@ test "a rival hits back for a broken loan only in that contest, and only if it's
     "\n  BROKEN: promised Drevnia 10, gave 8.\n",
   ])
 }
+
+test "a player who's dealt sly gets no offer for a mark that it owes" {
+  // Both of these seeds deal Ardovia sly.
+  seed = each(81, 140)
+  expect Season.new(seed, 2).temperament_of(:ardovia) == :sly
+  expect last_reply(seed, ["borrow g 12"] + to_next_year, years: 2)
+    .contains("\n\nFavor to Galuria: you give 12.\n\n> offer")
+}
+
+test "a player who's dealt sly doesn't change whom the rivals are seen with" {
+  expect last_reply(140, ["borrow g 12"] + to_next_year, years: 2).contains("""
+    Calmora     before you         50%     1         1  Brisland
+    Fjorden     before you         50%     2         1
+    Galuria     before you         50%     3         0
+    Brisland    before you         50%     2         0  Calmora
+    """)
+}
