@@ -55,10 +55,33 @@ pub fn start(seed: Int, years: Years, player: Country) -> (Game, Text) {
     result.0.season.trust.level(holder, subject) == 50
   }
 
-  var game = Game { player, season: Season.new(seed, years), phase: :interval }
+  // The rivals have the temperaments that the seed deals them.
+  claim every rival: Country {
+    rival == player
+      or result.0.season.temperament_of(rival) == Season.new(seed, years).temperament_of(rival)
+  }
+
+  var game = Game.new(Season.new(seed, years), player)
   welcome = "AND OUR TOP MARKS (seed {seed})\n\nYou lead {player.title}'s delegation.\n"
   text = welcome + briefings.introduction + "\n" + game.open_year()
   (game, text + game.prompt())
+}
+
+fn Game.new(season: Season, player: Country) -> Game {
+  proved require season.is_untouched()
+
+  Game { player, season, phase: :interval }
+}
+
+// Whichever temperament the player is dealt, it's the very same game, so nothing that follows can
+// depend on it.
+pub proof fn players_temperament_is_unused(season: Season, player: Country, dealt: Temperament) {
+  require season.is_untouched()
+
+  claim identical(
+    Game.new(season.with_temperament(player, dealt), player),
+    Game.new(season, player),
+  )
 }
 
 pub fn Game.respond(edit self, line: Str) -> Text {

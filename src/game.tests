@@ -779,3 +779,15 @@ test "a player who's dealt sly doesn't change whom the rivals are seen with" {
     Brisland    before you         50%     2         0  Calmora
     """)
 }
+
+test "a season reads the same whichever temperament the player is dealt" {
+  seed = each(0..24)
+  player = players.country_for(seed)
+  [loyal, shrewd, sly] = Temperament.all.map(dealt => {
+    var game = Game.new(Season.new(seed, 4).with_temperament(player, dealt), player)
+    opening = game.open_year()
+    opening + players.finish(edit game, :banker)
+  }) else panic("there are three")
+
+  expect shrewd == loyal and sly == loyal
+}

@@ -16,12 +16,19 @@ pub fn country_for(seed: Int) -> Country { Country.all[seed.floor_mod(8)] }
 // Returns the finished game, and all that it printed.
 pub fn play(seed: Int, years: Int, strategy: Strategy) -> (Game, Text) {
   (started, opening) = game.start(seed, years, country_for(seed))
-  var current = started, transcript = opening
+  var current = started
+  rest = finish(edit current, strategy)
+  (current, opening + rest)
+}
+
+// Plays the game to its end, and returns what it printed on the way.
+pub fn finish(edit current: Game, strategy: Strategy) -> Text {
+  var transcript = ""
   while current.phase is not :over {
     transcript += "\n" + current.respond(next_line(current, strategy))
   }
 
-  (current, transcript)
+  transcript
 }
 
 fn next_line(current: Game, strategy: Strategy) -> Text {

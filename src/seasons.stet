@@ -83,6 +83,13 @@ pub spec fn Season.is_alike_but_for_trust(self, other: Season) -> Bool {
   identical(self, Season { ..other, trust: @trust })
 }
 
+pub spec fn Season.is_untouched(self) -> Bool {
+  @contest.deals.is_empty()
+    and @contest.ballots.is_empty()
+    and @favors.is_empty()
+    and @trust == Trust.new()
+}
+
 // Says that new deals are all that can have changed. In particular, all trust is as it was.
 pub spec fn Season.has_only_dealt_since(self, earlier: Season) -> Bool {
   identical(self, Season { ..earlier, contest: @contest })
@@ -94,6 +101,12 @@ pub spec fn Season.has_only_dealt_since(self, earlier: Season) -> Bool {
 pub fn Season.years_left(self) -> Int { @years - @year }
 
 pub fn Season.temperament_of(self, country: Country) -> Temperament { @temperaments[Int(country)] }
+
+pub fn Season.with_temperament(self, country: Country, temperament: Temperament) -> Season {
+  var temperaments = @temperaments
+  temperaments[Int(country)] = temperament
+  Season { ..self, temperaments }
+}
 
 pub fn Season.record_of(self, country: Country) -> Record { @records[Int(country)] }
 
