@@ -28,6 +28,7 @@
 10. I can apologize for a betrayal only once, and only in the year after it.
 11. An apology changes nothing but my meetings left and that one rival's trust in me.
 12. A rival that speaks after I've broken a loan or a favor to it gives me 1 point in that contest.
+13. Given the rivals' temperaments, mine changes nothing.
 
 ## Other rules
 - The speaking order is drawn by lot each year, before any dealing.
@@ -47,7 +48,8 @@
   order: no betrayal of that rival last year, an apology already made, and no meeting left.
 - A rival whose trust in you is under 25 swaps points only if you speak before it.
 - Rivals each seek one partner before your meetings, and one more after them. They open only with
-  terms that a rival in your place would take, so one that has cheated you is less likely to call.
+  terms that a loyal rival in your place would take, so no opening offer would by itself leave you
+  oversold, and one that has cheated you is less likely to call. You may still choose to oversell.
 - A rival that you've cheated over a swap nearly always hits back, but may still pay if it loves
   your song.
 - A rival that you've cheated over a loan or a favor, by however little, announces the ballot that

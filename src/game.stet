@@ -70,7 +70,9 @@ pub fn start(seed: Int, years: Years, player: Country) -> (Game, Text) {
 fn Game.new(season: Season, player: Country) -> Game {
   proved require season.is_untouched()
 
-  Game { player, season, phase: :interval }
+  // Rivals open with terms that a rival in the player's place would take. They picture a loyal one,
+  // whatever the player was dealt.
+  Game { player, season: season.with_temperament(player, :loyal), phase: :interval }
 }
 
 // Whichever temperament the player is dealt, it's the very same game, so nothing that follows can

@@ -83,6 +83,7 @@ pub spec fn Season.is_alike_but_for_trust(self, other: Season) -> Bool {
   identical(self, Season { ..other, trust: @trust })
 }
 
+// Says that nothing has been promised or announced, and that nobody has formed an opinion.
 pub spec fn Season.is_untouched(self) -> Bool {
   @contest.deals.is_empty()
     and @contest.ballots.is_empty()
