@@ -791,3 +791,35 @@ test "a season reads the same whichever temperament the player is dealt" {
 
   expect shrewd == loyal and sly == loyal
 }
+
+// In seed 0, these two years leave Brisland with no trust in the player.
+const to_no_trust: List<Text> = (["offer b 12 8"] + snubbing("b")).repeat(2)
+
+test "an apology that would gain nothing is a mistake, which comes just before having no meeting" {
+  // Keeping the loan would have left Brisland's trust at 0 too, since Calmora was betrayed.
+  betrayals: List<Text> = [
+    "lend b 8", "offer c 12 8", "done", "skip", "give b 1", "give c 2", "announce", "skip", "",
+  ]
+  wasted = "An apology would win nothing back.\n\n> "
+  lines = to_no_trust + betrayals
+  for tries in 1..=2 {
+    expect last_reply(0, lines + List.filled(tries, "apologize b"), years: 4)
+      == "{wasted}offer COUNTRY GIVE GET (4 meetings left), accept COUNTRY, or done\n"
+  }
+
+  expect last_reply(0, lines + ["apologize b", "apologize c"], years: 4)
+    .contains("\nCalmora now trusts you 25%.\n")
+
+  no_time = lines + ["apologize c", "offer d 8 12", "offer e 8 12", "offer f 8 12"]
+  expect last_reply(0, no_time + ["apologize b"], years: 4) == "{wasted}accept COUNTRY, or done\n"
+  expect last_reply(0, no_time + ["apologize c"], years: 4)
+    .starts_with("You've already apologized to them.\n")
+}
+
+test "an apology that gains less than 20 is still taken" {
+  lines = to_no_trust + ["lend b 8"] + snubbing("b") + ["apologize b", "apologize b"]
+  expect_in_order(shown_for(0, 4, lines.join(";")), [
+    "\nBrisland now trusts you 12%.\n",
+    "\nYou've already apologized to them.\n\n> offer COUNTRY GIVE GET (3 meetings left)",
+  ])
+}
