@@ -287,13 +287,15 @@ fn trust_after(before: Int, heading: Str, betrayals: Int) -> Int {
   level.clamp(0, 100)
 }
 
-// Each apology is to a different victim of the year before, and gives the right figure.
+// Each apology is to a different victim of the year before, gives the right figure, and gains
+// something.
 fn check_apologies(year: Str, player: Str, earlier: History) {
   apologies = lines_with(year, " now trusts you ").map(line => (line[0], number(line[4])))
   expect Set.of(apologies.map(apology => apology.0)).size == apologies.size
   for (rival, level) in apologies {
     expect earlier.last() is some(last) and speech_of(player, last).heading_for(rival) == "BROKEN"
     expect level == trust_in(player, rival, earlier, took_apology: true)
+    expect level > trust_in(player, rival, earlier, took_apology: false)
   }
 }
 

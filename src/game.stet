@@ -175,6 +175,11 @@ fn Game.perform(edit self, command: Command) -> Text {
       and (fails or @has_only_apologized_since(old self, rival))
   }
 
+  // No meeting is wasted on an apology: one that's taken always raises that rival's trust.
+  claim if command is :apologize(rival) and succeeds {
+    @season.trust.level(rival, @player) > (old @season.trust).level(rival, @player)
+  }
+
   // Making a deal changes nobody's trust.
   claim if command is :offer(_, _, _) | :lend(_, _) | :borrow(_, _) | :accept(_) {
     @season.trust == old @season.trust

@@ -823,3 +823,17 @@ test "an apology that gains less than 20 is still taken" {
     "\nYou've already apologized to them.\n\n> offer COUNTRY GIVE GET (3 meetings left)",
   ])
 }
+
+test "what's printed follows the rules, even for a player who apologizes with no trust left" {
+  // A rival takes a loan whatever its trust, so the same three can be betrayed year after year.
+  year = "lend b 8;lend c 8;lend d 8;done;skip;give b 1;give c 2;give d 4;announce;skip;"
+  lines = "{year};{year};apologize b;apologize c;{year};".repeat(3) + year
+  var all = ""
+  for seed in 0..8 {
+    transcript = start(seed, 10, :ardovia).1 + "\n" + shown_for(seed, 10, lines)
+    audit.check(transcript, "Ardovia", 10)
+    all += transcript
+  }
+
+  expect all.contains("Flowers?") and all.contains("An apology would win nothing back.")
+}

@@ -181,6 +181,7 @@ pub fn Trust.hear(edit self, jury: Country, conduct: Conduct) {
 pub fn Trust.forgive(edit self, holder: Country, subject: Country) {
   proved require @grudge(holder, subject) is :held(_)
   claim @has_only_forgiven_since(old self, holder, subject)
+  claim @level(holder, subject) > (old self).level(holder, subject)
 
   :held(mended) = @grudge(holder, subject) else panic("there's a grudge")
   @levels[Int(subject)][Int(holder)] = mended
