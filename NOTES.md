@@ -29,6 +29,7 @@
 11. An apology changes nothing but my meetings left and that one rival's trust in me.
 12. A rival that speaks after I've broken a loan or a favor to it gives me 1 point in that contest.
 13. Given the rivals' temperaments, mine changes nothing.
+14. An apology that uses a meeting always raises that rival's trust in me.
 
 ## Other rules
 - The speaking order is drawn by lot each year, before any dealing.
@@ -42,10 +43,11 @@
 - A ballot with no betrayal gains 12 with each partner who was paid, and mends up to 10 with those
   who had no deal, as far as 50.
 - An apology gains 20, even past 50, but stops at the trust that you'd have if that promise had been
-  kept and the ballot's other verdicts were the same, even if you had oversold. It uses its meeting
-  and counts as made even if it gains nothing.
+  kept and the ballot's other verdicts were the same, even if you had oversold. One that would gain
+  nothing is a mistake, so it costs nothing and doesn't count as made.
 - After the mistakes that `accept` has for words, country and moment, those of `apologize` come in
-  order: no betrayal of that rival last year, an apology already made, and no meeting left.
+  order: no betrayal of that rival last year, an apology already made, nothing to win back, and no
+  meeting left.
 - A rival whose trust in you is under 25 swaps points only if you speak before it.
 - Rivals each seek one partner before your meetings, and one more after them. They open only with
   terms that a loyal rival in your place would take, so no opening offer would by itself leave you

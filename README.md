@@ -37,9 +37,9 @@ loses the favor. Breaking a loan or a favor is always a betrayal.
 You can apologize once to each rival that your jury betrayed in the year just before, over a deal, a
 loan or a favor. Payback doesn't count. Its trust in you rises by 20 at once, even past 50, but
 never past what keeping that promise would have left. That limit only matters if the betrayal left
-its trust at 0. An apology isn't a deal, so it can come before or after one, and the rival's offer
-stays on the table. The betrayal stays in the season's table, and a lost favor stays lost. Rivals
-never apologize.
+its trust at 0, and an apology that would win nothing back is refused, at no cost. An apology isn't
+a deal, so it can come before or after one, and the rival's offer stays on the table. The betrayal
+stays in the season's table, and a lost favor stays lost. Rivals never apologize.
 
 When your jury is called, a table above your draft shows the juries that are still to speak, and
 the rivals that each has a deal with.
@@ -71,8 +71,9 @@ Proved:
 - **Trust.** When a jury betrays anyone, everyone's trust in it falls, unless it's 0 already. An
   announcement changes no trust in any other country, and a deal or a new year changes none at all.
 - **Apologies.** One is taken exactly when you're in the green room with a meeting left, betrayed
-  that rival in the contest just before, and haven't yet apologized for it. It uses one meeting,
-  raises that rival's trust in you as described above, and changes nothing else. Rivals make none.
+  that rival in the contest just before, haven't yet apologized for it, and would win some trust
+  back. It uses one meeting, always raises that rival's trust in you, as described above, and
+  changes nothing else. Rivals make none.
 - **All else equal.** A ballot that breaks the same promises as another, and more, never leaves
   anyone trusting its jury more. That's still so if you apologize wherever you can. But a betrayal
   and an apology can leave more trust than payback would, or than promising nothing.

@@ -34,6 +34,7 @@ pub table Mistake | message: Str {
   favor_owed      | "There's already a favor between you."
   no_betrayal     | "You didn't betray them last year."
   second_apology  | "You've already apologized to them."
+  nothing_to_win  | "An apology would win nothing back."
   no_meetings     | "There's no time for another meeting."
   bad_give        | "Write it as 'give Calmora 12'. The marks are 12, 10, 8, 6, 4, 2 and 1."
   bad_rank        | "Name each country once, from the top down, as in 'rank Calmora Elvany'."

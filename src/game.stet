@@ -266,13 +266,15 @@ spec fn Game.has_same_reputation_as(self, earlier: Game) -> Bool {
   }
 }
 
-// Says that the player has a meeting left, betrayed this rival last year, and hasn't apologized.
+// Says that the player has a meeting left, betrayed this rival last year, hasn't apologized, and
+// would win some trust back.
 spec fn Game.may_apologize_to(self, rival: Country) -> Bool {
   @phase is :dealing(room)
     and room.meetings_left > 0
     and @season.recent.last() is some(last_year)
     and last_year.has_betrayed(@player, rival)
     and @season.trust.grudge(rival, @player) != :forgiven
+    and @season.trust.grudge(rival, @player) != :held(@season.trust.level(rival, @player))
 }
 
 // Says that one meeting has been spent, that this rival has forgiven the player, and no more.

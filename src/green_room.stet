@@ -190,6 +190,7 @@ pub fn GreenRoom.apologize(edit self, edit season: Season, player: Country, riva
   grudge = season.trust.grudge(rival, player)
   if grudge == :unwronged { fail Mistake.no_betrayal }
   if grudge == :forgiven { fail Mistake.second_apology }
+  if not season.trust.can_mend(rival, player) { fail Mistake.nothing_to_win }
   if @meetings_left == 0 { fail Mistake.no_meetings }
 
   @meetings_left -= 1

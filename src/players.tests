@@ -94,7 +94,7 @@ fn bank(current: Game, room: GreenRoom) -> Text {
 
 fn repent(current: Game, room: GreenRoom) -> Text {
   (trust, player) = (current.season.trust, current.player)
-  victims = player.others().filter(rival => trust.grudge(rival, player) is :held(_))
+  victims = player.others().filter(rival => trust.can_mend(rival, player))
   if room.meetings_left > 0 and victims.first() is some(victim) { return "apologize {victim.name}" }
   haggle(current, room, oversells: true)
 }

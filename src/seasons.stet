@@ -128,7 +128,7 @@ pub fn Season.agree(edit self, deal: Deal) {
 }
 
 pub fn Season.apologize(edit self, cheat: Country, victim: Country) {
-  proved require @trust.grudge(victim, cheat) is :held(_)
+  proved require @trust.can_mend(victim, cheat)
   claim @is_alike_but_for_trust(old self)
   claim @trust.has_only_forgiven_since(old @trust, victim, cheat)
 

@@ -137,6 +137,11 @@ pub fn Trust.grudge(self, holder: Country, subject: Country) -> Grudge {
   @grudges[Int(subject)][Int(holder)]
 }
 
+// Says whether an apology from `subject` would raise `holder`'s trust in it.
+pub fn Trust.can_mend(self, holder: Country, subject: Country) -> Bool {
+  @grudge(holder, subject) is :held(mended) and mended > @level(holder, subject)
+}
+
 // Says that `holder` thinks the same of `subject` in both.
 pub spec fn Trust.agrees_with(self, other: Trust, holder: Country, subject: Country) -> Bool {
   @level(holder, subject) == other.level(holder, subject)
@@ -179,7 +184,7 @@ pub fn Trust.hear(edit self, jury: Country, conduct: Conduct) {
 
 // Has `holder` take an apology from `subject`.
 pub fn Trust.forgive(edit self, holder: Country, subject: Country) {
-  proved require @grudge(holder, subject) is :held(_)
+  proved require @can_mend(holder, subject)
   claim @has_only_forgiven_since(old self, holder, subject)
   claim @level(holder, subject) > (old self).level(holder, subject)
 
