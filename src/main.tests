@@ -1,5 +1,6 @@
 // These tests run the real main on a simulated machine.
 import server/scenarios { becomes_true, run_command, start_command }
+import ./audit
 
 fn with_tool(scene: fn()) { scenarios.run(main, autostart: false, scene) }
 
@@ -70,5 +71,14 @@ test "--country refuses any other word, and lists the countries, as the help doe
     }
 
     expect run_command("--help").stdout.contains(country_list)
+  })
+}
+
+test "the help and the refusal of a country fit the terminal" with scenarios {
+  with_tool(() => {
+    help = run_command("--help")
+    expect help.exit_code == 0 and audit.too_wide(help.stdout) == []
+    expect help.stdout.contains("(ardovia by default)") and help.stdout.contains("(5 by default)")
+    expect audit.too_wide(run_command("--country zz").stderr) == []
   })
 }
