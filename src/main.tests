@@ -82,3 +82,14 @@ test "the help and the refusal of a country fit the terminal" with scenarios {
     expect audit.too_wide(run_command("--country zz").stderr) == []
   })
 }
+
+test "whatever is wrong with the command line, the refusal fits the terminal" with scenarios {
+  with_tool(() => {
+    option = each("--country", "--years", "--seed", "-country", "-seed", "--colour", "stray")
+    for value in ["", " zz", "=", "=0.5", " -x", " --seed", " 99999999999999999999"] {
+      refused = run_command("{option}{value}")
+      expect refused.exit_code == 2 and refused.stdout == "" and refused.stderr != ""
+      expect audit.too_wide(refused.stderr) == []
+    }
+  })
+}
