@@ -99,5 +99,6 @@
   `--country`. The option refuses anything else, even an empty word, with exit code 2 and a list of
   the countries.
 - A comma counts as a space, so a line of commas alone is an empty line.
-- What the game prints fits an 80-column terminal.
+- What the game prints fits an 80-column terminal, and so do `--help` and the refusals of a command
+  line, unless one repeats a word of yours that's too long for a line.
 - The end of the input quits the game, with exit code 0. Nothing is saved.

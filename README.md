@@ -119,7 +119,7 @@ Only tested:
   checks who takes each apology, and the figure that's printed.
 - The order of the mistakes for a loan or an apology, and which excuse for refusing a loan is given
   by a rival that trusts you.
-- That the lines printed in play fit 80 columns.
+- That the lines printed in play, `--help` and the refusals of a command line fit 80 columns.
 - Counting whether a country has a mark to spare, or has promised more than it owns.
 - The amounts by which a ballot changes trust, and that each of a jury's promises gets a printed
   verdict.

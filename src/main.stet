@@ -1,14 +1,16 @@
 // The terminal: reads the options, and then passes lines between the player and the game.
 import cli
 import io
+import ./broadcast { wrapped }
 import ./countries { Country }
 import ./game
 import ./seasons { Years }
 
-// And Our Top Marks: trade votes at a song contest, and decide which promises to keep.
+// And Our Top Marks: trade votes at a song contest, and pick the promises to keep.
 data Options {
-  // the delegation that you lead: any beginning, in any case, of one of
-  // ardovia, brisland, calmora, drevnia, elvany, fjorden, galuria, halveth
+  // the delegation that you lead: any beginning, in any case, of
+  // one of ardovia, brisland, calmora, drevnia, elvany, fjorden,
+  // galuria, halveth
   country: Country = :ardovia,
   years: Years = 5,  // how many contests to play
   seed: Int?,        // replay the season that has this number
@@ -33,7 +35,12 @@ fn print_lines(text: Str) {
 }
 
 fn main() -> u8 {
-  options = cli.read<Options>("top-marks") catch e { return cli.report(e) }
+  options = cli.read<Options>("top-marks") catch e {
+    // cli.report would print one line, which can be wider than the terminal.
+    io.print_error(wrapped("top-marks: {e} (see --help)"))
+    return e.exit_code()
+  }
+
   play(options) catch e { return io.report(2, "top-marks: {e}") }
   0
 }

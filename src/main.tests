@@ -45,6 +45,7 @@ test "with no options it's five years as Ardovia, from a new seed that can be re
 test "a bad option is refused" with scenarios {
   with_tool(() => {
     expect run_command(each("--years 0", "--country narnia", "--seed x")).exit_code == 2
+    expect run_command("--years 0").stderr == "top-marks: --years must be at least 1 (see --help)\n"
   })
 }
 
@@ -62,15 +63,17 @@ test "--country takes a name or any beginning of it, in any case" with scenarios
 
 const country_list = "ardovia, brisland, calmora, drevnia, elvany, fjorden, galuria, halveth"
 
+fn unwrapped(text: Str) -> Text { text.words().list().join(" ") }
+
 test "--country refuses any other word, and lists the countries, as the help does" with scenarios {
   with_tool(() => {
     for word in ["Ardovian", "", "lvany", "e,", "z"] {
       refused = run_command("--seed 1 --country={word}")
       expect refused.exit_code == 2 and refused.stdout == ""
-      expect refused.stderr.contains("--country has to be one of {country_list}")
+      expect unwrapped(refused.stderr).contains("--country has to be one of {country_list}")
     }
 
-    expect run_command("--help").stdout.contains(country_list)
+    expect unwrapped(run_command("--help").stdout).contains(country_list)
   })
 }
 
@@ -85,7 +88,7 @@ test "the help and the refusal of a country fit the terminal" with scenarios {
 
 test "whatever is wrong with the command line, the refusal fits the terminal" with scenarios {
   with_tool(() => {
-    option = each("--country", "--years", "--seed", "-country", "-seed", "--colour", "stray")
+    option = each("--country", "--years", "--seed", "-country", "-seed", "--colour", "stray-word")
     for value in ["", " zz", "=", "=0.5", " -x", " --seed", " 99999999999999999999"] {
       refused = run_command("{option}{value}")
       expect refused.exit_code == 2 and refused.stdout == "" and refused.stderr != ""
