@@ -1,20 +1,17 @@
 # Notes
 
 ## Open questions about the spec
-- Should an apology always give the full 20? Trust stops at 0, so with a rival that hardly trusts
-  you, that would break rule 3: from 0, keeping your promise leaves 12, while a betrayal and an
-  apology would leave 20. For now rule 3 wins, and an apology stops at the trust that keeping that
-  promise would have left. That matters only if the trust before the betrayal was under 8 or, if the
-  ballot betrayed others too, under 20 plus 5 for each of them.
+None.
 
 ## Rules that must always hold
 1. Each jury gives every point value exactly once, and none to itself.
 2. A promise is marked broken only when the announced points contradict it, and then it always is.
    A promise is a floor, so giving more keeps it.
-3. All else equal, a rival never trusts me more after a betrayal. That holds fixed the season so
+3. All else equal, a rival never trusts me more after a betrayal. That compares breaking a promise
+   with keeping it, and not with promising nothing or with payback. It holds fixed the season so
    far, and every promise that I'd have broken anyway. It reaches into later years only while the
    deals and their outcomes are the same, so a cheat can earn trust back. It holds after an apology
-   too.
+   too, which is why one needn't give the full 20.
 4. Juries speak once each, in the drawn order, and the scoreboard adds up just what they announced.
 5. Nobody makes a promise or announces points in my name, and a line that I mistype costs me nothing.
    A favor that I owe is my own promise, since I asked for the loan.
@@ -34,6 +31,7 @@
 ## Other rules
 - The speaking order is drawn by lot each year, before any dealing.
 - Countries that are level share the higher place and its crowns, in a contest and in the season.
+- "On top" names three countries even when more are level, and takes level ones alphabetically.
 - Trust runs from 0 to 100, starts at 50, and changes only when the trusted country's jury speaks,
   or when you apologize.
 - Payback is breaking your half of a deal after your partner has broken theirs. It's a broken
@@ -57,8 +55,9 @@
 - A rival that you've cheated over a loan or a favor, by however little, announces the ballot that
   it likes best of those that give you 1. That gets no verdict, and binds no later year's ballot.
   Your first draft takes no such revenge.
-- An offer or a counteroffer stands until the show starts, or until you spend a meeting on that
-  rival. Proposing its own terms accepts it, for no meeting.
+- An offer or a counteroffer stands until the show starts, or until you spend a meeting on
+  proposing a deal to that rival. An apology leaves it on the table, though that uses a meeting too.
+  Proposing its own terms accepts it, for no meeting.
 - Terms in which you give at least as much as a rival's offer says, and ask no more, are agreed as
   you typed them. Better terms use a meeting, so with none left there's no time, and the offer
   stands. Any other proposal is judged afresh, and uses a meeting even if it's turned down.
@@ -67,7 +66,7 @@
   order: the last year, a deal that you already have, a favor owed between you, and no meeting left.
 - A rival takes your loan just when its buzz is higher than yours. It lends unless, in this order,
   it trusts you under 50, it would oversell (even if it's sly), or its buzz isn't lower than yours.
-  Rivals make no loans among themselves.
+  Rivals make no loans among themselves. Lending and borrowing needn't improve your chances.
 - A kept loan leaves its receiver owing the points promised, even if more were given. That favor
   falls due in the first later year when the lender's song has three stars or more, or else in the
   last year. It becomes the debtor's promise before any dealing, and is over once that jury speaks.

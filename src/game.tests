@@ -837,3 +837,10 @@ test "what's printed follows the rules, even for a player who apologizes with no
 
   expect all.contains("Flowers?") and all.contains("An apology would win nothing back.")
 }
+
+test "the three on top are taken alphabetically when more than three are level" {
+  var game = start(2942, 5, :galuria).0
+  _ = game.respond("done")
+  expect game.respond("skip")
+    .contains("  On top: Calmora 14, Drevnia 14, Elvany 14. You are 1st on 14.\n")
+}
