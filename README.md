@@ -93,8 +93,8 @@ Proved:
   `borrow`, on those terms, by `accept`, on the terms of that rival's one offer, or when a favor
   falls due. Your jury speaks only on `announce`, which reads out your draft as it stands, and no
   other command but `apologize` changes the trust in you.
-- **Your temperament.** You're dealt one too, but the game is the very same whichever it is, given
-  the rivals'. That rivals treat you as loyal is only tested.
+- **Your temperament.** You're dealt one too, but given the rivals', the game is the very same
+  whichever it is. You start as loyal, and each rival as what the seed dealt it.
 - **Mistakes.** A line that can't be read or carried out changes nothing, and nor does `look`,
   `season` or `help`.
 - **Crowns.** They're earned when the last jury has spoken, in the amounts above. More points in a

@@ -55,7 +55,8 @@ pub fn start(seed: Int, years: Years, player: Country) -> (Game, Text) {
     result.0.season.trust.level(holder, subject) == 50
   }
 
-  // The rivals have the temperaments that the seed deals them.
+  // The player counts as loyal, and the rivals have the temperaments that the seed deals them.
+  claim result.0.season.temperament_of(player) == :loyal
   claim every rival: Country {
     rival == player
       or result.0.season.temperament_of(rival) == Season.new(seed, years).temperament_of(rival)

@@ -104,6 +104,11 @@ pub fn Season.years_left(self) -> Int { @years - @year }
 pub fn Season.temperament_of(self, country: Country) -> Temperament { @temperaments[Int(country)] }
 
 pub fn Season.with_temperament(self, country: Country, temperament: Temperament) -> Season {
+  claim result.temperament_of(country) == temperament
+  claim every other: Country {
+    other == country or result.temperament_of(other) == @temperament_of(other)
+  }
+
   var temperaments = @temperaments
   temperaments[Int(country)] = temperament
   Season { ..self, temperaments }
