@@ -549,6 +549,7 @@ test "a debt is shown until the last year brings it due, and breaking it is a be
     "Halveth\n\nFavor to Calmora: you give 12.\n",
     "\n   12  Calmora           26  keeps your 12; a favor\n",
     "\n   10  Calmora           24  BETRAYAL: breaks your 12; a favor\n",
+    "\n  Ardovia 1, Brisland 2, Fjorden 4, Halveth 6, Elvany 8, Galuria 10...\n",
     "\n  Ardovia (you) promised Calmora 12, gave 10.\n    It was a favor.\n",
     "You finish 7th, with 1 betrayal to your name.",
   ])
@@ -608,6 +609,7 @@ test "favors are listed alphabetically, and two that fall due together can overs
     "\nFavor to Calmora: you give 12.\nFavor to Drevnia: you give 12.\n",
     "You've sold more than you own, and must break 1 promise.\n",
     "\n    6  Calmora           13  BETRAYAL: breaks your 12; a favor\n",
+    "\n  Ardovia 1, Brisland 2, Drevnia 4, Galuria 6, Fjorden 8, Halveth 10...\n",
     "\n    It was a favor. Ardovia had sold more than it owned.\n",
   ])
 }
