@@ -1,12 +1,12 @@
 import ./audit
 import ./players { Strategy }
+import ./scripts { Session, play, to_next_year, to_the_draft, to_the_results }
 
 test "juries are called one at a time, and the show waits for the player's" (
   seed: Int,
   player: Country,
 ) {
-  var game = start(seed, 1, player).0
-  _ = game.respond("done")
+  var game = play(seed, 1, ["done"], player).game
   for turn, jury in copy game.season.contest.order {
     if jury == player {
       for line in ["", "skip", "done"] { expect game.respond(line).starts_with("You can't") }
@@ -23,19 +23,17 @@ test "juries are called one at a time, and the show waits for the player's" (
 }
 
 test "the rivals deal again when the player is done" (seed: Int, player: Country) {
-  var game = start(seed, 1, player).0
-  var expected = copy game.season
+  started = play(seed, 1, [], player)
+  var expected = copy started.game.season
   bargaining.finish_dealing(edit expected, player)
-  _ = game.respond("done")
-  expect game.season.contest.deals == expected.contest.deals
+  expect started.then(["done"]).game.season.contest.deals == expected.contest.deals
 }
 
 test "each rival announces its own choice, and the player starts from its first draft" (
   seed: Int,
   player: Country,
 ) {
-  var game = start(seed, 1, player).0
-  for line in ["done", "skip", "announce", "skip"] { _ = game.respond(line) }
+  game = play(seed, 1, to_the_results, player).game
   var replay = Season.new(seed, 1)
   for deal in game.season.contest.deals { replay.agree(deal) }
   for jury in game.season.contest.order {
@@ -50,16 +48,6 @@ test "each rival announces its own choice, and the player starts from its first 
 
   expect game.season.contest == replay.contest
 }
-
-// Returns Ardovia's first year, after these lines.
-fn game_after(lines: [Text]) -> Game {
-  var game = start(3, 2, :ardovia).0
-  for line in lines { _ = game.respond(line) }
-  game
-}
-
-const to_the_draft: List<Text> = ["done", "skip"]
-const to_next_year: List<Text> = ["done", "skip", "announce", "skip", ""]
 
 test "a line that's refused says why, and costs nothing" {
   cases: List<(List<Text>, Text, Mistake)> = [
@@ -95,13 +83,14 @@ test "a line that's refused says why, and costs nothing" {
     (to_the_draft, "give a 12", :own_country),
     (to_the_draft, "rank", :bad_rank),
     (to_the_draft, "rank b a", :own_country),
-    (to_the_draft + ["announce", "skip"], "skip", :wrong_moment),
+    (to_the_results, "skip", :wrong_moment),
   ]
   for (lines, line, mistake) in cases {
-    before = game_after(lines)
-    var game = copy before
-    expect game.respond(line) == "{mistake.message}\n" + before.prompt()
-    expect game.phase == before.phase and game.season.contest == before.season.contest
+    before = play(3, 2, lines)
+    refused = before.then([line])
+    expect refused.last_reply() == "{mistake.message}\n" + before.game.prompt()
+    expect refused.game.phase == before.game.phase
+    expect refused.game.season.contest == before.game.season.contest
   }
 }
 
@@ -122,9 +111,9 @@ test "the prompt says what can be done next" {
     (["done", "", "", "", ""], "Press Enter to call Ardovia (you), or skip"),
     (to_the_draft, "give COUNTRY POINTS, rank COUNTRY..., or announce"),
     (to_the_draft + ["announce", "", ""], "Press Enter for the results"),
-    (to_the_draft + ["announce", "skip"], "Press Enter for year 2"),
+    (to_the_results, "Press Enter for year 2"),
   ]
-  for (lines, expected) in cases { expect game_after(lines).prompt() == "\n> {expected}\n" }
+  for (lines, expected) in cases { expect play(3, 2, lines).game.prompt() == "\n> {expected}\n" }
 }
 
 test "look, season and help show the tables that suit the moment" {
@@ -137,27 +126,26 @@ test "look, season and help show the tables that suit the moment" {
     (to_the_draft, "look", ["Scoreboard", "Still to speak", "Draft"]),
     (to_the_draft, each("give b 12", "rank b"), ["Draft"]),
     (to_the_draft + ["announce"], "look", ["Scoreboard"]),
-    (to_the_draft + ["announce", "skip"], "look", ["Scoreboard", "Crowns"]),
+    (to_the_results, "look", ["Scoreboard", "Crowns"]),
     (to_the_draft, "season", ["Crowns"]),
     (to_the_draft, "help", ["At any time"]),
     (to_the_draft, "?", ["At any time"]),
   ]
   for (lines, line, expected) in cases {
-    var game = game_after(lines)
-    shown = game.respond(line)
+    shown = play(3, 2, lines + [line]).last_reply()
     expect headers.filter(header => shown.contains(header)) == expected
   }
 }
 
 test "the player's edits are what its jury announces" {
-  game = game_after(to_the_draft + ["rank h g f e d c", "give b 12", "look", "announce"])
+  game = play(3, 2, to_the_draft + ["rank h g f e d c", "give b 12", "look", "announce"]).game
   expect game.season.contest.ballots.last()?.ranking()
     == [:brisland, :galuria, :fjorden, :elvany, :drevnia, :calmora, :halveth]
 }
 
 fn crowns(strategy: Strategy, seeds: [Int], years: Int) -> Int {
   seeds.sum(seed => {
-    game = players.play(seed, years, strategy).0
+    game = players.play_season(seed, years, strategy).game
     game.season.record_of(game.player).crowns
   })
 }
@@ -177,7 +165,7 @@ test "on the night, it pays a late speaker to collect favors and break its word"
 test "a rival's record gives its temperament away" {
   var betrayals = [0; 3]
   for seed in 0..20 {
-    game = players.play(seed, 5, :honest).0
+    game = players.play_season(seed, 5, :honest).game
     for rival in game.player.others() {
       betrayals[Int(game.season.temperament_of(rival))] += game.season.record_of(rival).betrayals
     }
@@ -188,16 +176,16 @@ test "a rival's record gives its temperament away" {
 }
 
 test "what's printed follows the rules, whatever the strategy" {
-  (game, transcript) = players.play(each(0..8), 5, each(Strategy.all))
-  audit.check(transcript, game.player.title, 5)
+  session = players.play_season(each(0..8), 5, each(Strategy.all))
+  audit.check(session.transcript(), session.game.player.title, 5)
 }
 
 test "what's printed follows the rules, whichever way each loan and favor ends" {
   var all = ""
   for seed in 8..40 {
-    (game, transcript) = players.play(seed, 5, :banker)
-    audit.check(transcript, game.player.title, 5)
-    all += transcript.replace("{game.player.title} (you)", "(you)")
+    session = players.play_season(seed, 5, :banker)
+    audit.check(session.transcript(), session.game.player.title, 5)
+    all += session.transcript().replace("{session.game.player.title} (you)", "(you)")
   }
 
   events: List<Text> = [
@@ -214,9 +202,9 @@ test "what's printed follows the rules, whichever way each loan and favor ends" 
 }
 
 test "what's printed follows the rules, however often the player cheats and apologizes" {
-  (game, transcript) = players.play(each(0..8), 12, :penitent)
-  audit.check(transcript, game.player.title, 12)
-  expect transcript.count("Flowers?") >= 5
+  session = players.play_season(each(0..8), 12, :penitent)
+  audit.check(session.transcript(), session.game.player.title, 12)
+  expect session.transcript().count("Flowers?") >= 5
 }
 
 // What a player might type in one year. Any of it may be refused.
@@ -237,8 +225,7 @@ test "what's printed follows the rules, whatever is typed" (
   player: Country,
   years: [Antics; 3],
 ) {
-  (started, opening) = start(seed, 3, player)
-  var game = started, transcript = opening
+  var session = play(seed, 3, [], player)
   for antics in years {
     offers = antics.offers.map(((rival, gives, gets)) => "offer {rival.name} {gives} {gets}")
     loans = antics.lends.map(((rival, points)) => "lend {rival.name} {points}")
@@ -249,16 +236,14 @@ test "what's printed follows the rules, whatever is typed" (
     voting = antics.gives.map(((rival, mark)) => "give {rival.name} {mark}")
       + ["rank {antics.ranking.map(rival => rival.name).join(" ")}"]
     anything = dealing + voting + ["x{antics.noise}", "look", "season", "help"]
-    for line in anything + ["done", "look", "skip"] + anything {
-      transcript += "\n" + game.respond(line)
-    }
+    session = session.then(anything + ["done", "look", "skip"] + anything)
 
-    :voting(draft) = copy game.phase else panic("the player's jury wasn't called")
-    for line in ["announce", "skip"] { transcript += "\n" + game.respond(line) }
-    expect game.season.contest.ballots.has(draft)
+    :voting(draft) = copy session.game.phase else panic("the player's jury wasn't called")
+    session = session.then(["announce", "skip"])
+    expect session.game.season.contest.ballots.has(draft)
 
     // Each of the player's deals was either proposed on those terms, or accepted by name.
-    for deal in game.season.contest.deals_of(player) {
+    for deal in session.game.season.contest.deals_of(player) {
       match deal.kind {
         :swap => expect antics.offers.has((deal.partner, deal.gives, deal.gets))
           or antics.accepts.has(deal.partner)
@@ -268,26 +253,22 @@ test "what's printed follows the rules, whatever is typed" (
       }
     }
 
-    transcript += "\n" + game.respond("next")
+    session = session.then(["next"])
   }
 
-  expect game.phase is :over
-  audit.check(transcript, player.title, 3)
+  expect session.game.phase is :over
+  audit.check(session.transcript(), player.title, 3)
 }
 
 test "a player whose only broken promise was payback did have its word tested" {
-  var game = start(34, 1, :ardovia).0
-  var transcript = ""
-  for line in ["offer d 12 8", "done", "skip", "give d 1", "announce", "skip"] {
-    transcript += game.respond(line)
-  }
-
-  expect transcript.contains("Broken, as payback: promised Drevnia 12, gave 1.")
-  expect transcript.ends_with(", with clean hands.\n")
+  shown = play(34, 1, ["offer d 12 8", "done", "skip", "give d 1", "announce", "skip"]).shown()
+  expect shown.contains("Broken, as payback: promised Drevnia 12, gave 1.")
+  expect shown.ends_with(", with clean hands.\n")
 }
 
 test "the memoirs give each rival's true temperament" (seed: Int) {
-  (game, transcript) = players.play(seed, 1, :aloof)
+  session = players.play_season(seed, 1, :aloof)
+  (game, transcript) = (session.game, session.transcript())
   for temperament in Temperament.all {
     line = transcript.lines().first_where(each => each.starts_with("  The {temperament.name}: "))
       else panic("no line")
@@ -299,12 +280,8 @@ test "the memoirs give each rival's true temperament" (seed: Int) {
 }
 
 test "a rival's refusal of a known cheat fits the terminal" {
-  var game = start(6, 2, :ardovia).0
-  for line in ["offer b 12 8", "done", "skip", "give b 1", "announce", "skip", ""] {
-    _ = game.respond(line)
-  }
-
-  reply = game.respond("offer b 12 8").lines()[0]
+  lines = ["offer b 12 8"] + snubbing("b") + ["offer b 12 8"]
+  reply = play(6, 2, lines).last_reply().lines()[0]
   expect reply.contains("Not with your record.")
   expect reply.size <= 80
 }
@@ -382,23 +359,21 @@ test "a rival takes any terms as good as its offer, and they don't make it overs
   accepts: List<Country>,
   haggled_with: [Country; 3],
 ) {
-  var before = start(seed, 2, player).0
-  for rival in haggled_with { _ = before.respond("offer {rival.name} 8 12") }
-  for rival in accepts { _ = before.respond("accept {rival.name}") }
-  :dealing(room) = before.phase else panic("the show hasn't started")
+  haggling = haggled_with.map(rival => "offer {rival.name} 8 12")
+  before = play(seed, 2, haggling + accepts.map(rival => "accept {rival.name}"), player)
+  :dealing(room) = before.game.phase else panic("the show hasn't started")
   for offer in room.offers {
     for gives in deals.top_marks.filter(mark => mark >= offer.gives) {
       for gets in deals.top_marks.filter(mark => mark <= offer.gets) {
         (rival, deal) = (offer.partner, Deal { ..offer, gives, gets })
-        var game = copy before
-        _ = game.respond("offer {rival.name} {gives} {gets}")
-        expect game.season.contest.deal_between(player, rival) == deal
-        expect game.phase is :dealing(later)
+        agreed = before.then(["offer {rival.name} {gives} {gets}"])
+        expect agreed.game.season.contest.deal_between(player, rival) == deal
+        expect agreed.game.phase is :dealing(later)
           and later.meetings_left == room.meetings_left - Int(deal != offer)
 
-        _ = game.respond("done")
-        expect deals.oversold_count(game.season.contest.deals_of(rival))
-          <= Int(game.season.temperament_of(rival) == :sly)
+        season = agreed.then(["done"]).game.season
+        expect deals.oversold_count(season.contest.deals_of(rival))
+          <= Int(season.temperament_of(rival) == :sly)
       }
     }
   }
@@ -436,19 +411,16 @@ test "a player who speaks first sees every rival's partners, but not itself" {
 }
 
 test "a player who speaks last but one gets a table of one row" {
-  var game = start(1, 1, :halveth).0
-  _ = game.respond("done")
-  for line in ["skip", "look"] {
-    expect game.respond(line)
-      .contains("\n\nStill to speak  Seen with\nElvany          Brisland and Calmora\n\nDraft  To")
+  for reply in play(1, 1, ["done", "skip", "look"], player: :halveth).replies[1..] {
+    expect reply.contains(
+      "\n\nStill to speak  Seen with\nElvany          Brisland and Calmora\n\nDraft  To"
+    )
   }
 }
 
 test "a player who speaks last gets no table, and no extra line" {
-  var game = start(1, 1, :elvany).0
-  _ = game.respond("done")
-  for line in ["skip", "look"] {
-    expect game.respond(line).contains("! is a promise broken)\n\nDraft  To")
+  for reply in play(1, 1, ["done", "skip", "look"], player: :elvany).replies[1..] {
+    expect reply.contains("! is a promise broken)\n\nDraft  To")
   }
 }
 
@@ -788,7 +760,7 @@ test "a season reads the same whichever temperament the player is dealt" {
   [loyal, shrewd, sly] = Temperament.all.map(dealt => {
     var game = Game.new(Season.new(seed, 4).with_temperament(player, dealt), player)
     opening = game.open_year()
-    opening + players.finish(edit game, :banker)
+    players.finish(Session { game, opening }, :banker).transcript()
   }) else panic("there are three")
 
   expect shrewd == loyal and sly == loyal
@@ -841,8 +813,7 @@ test "what's printed follows the rules, even for a player who apologizes with no
 }
 
 test "the three on top are taken alphabetically when more than three are level" {
-  var game = start(2942, 5, :galuria).0
-  _ = game.respond("done")
-  expect game.respond("skip")
+  expect play(2942, 5, to_the_draft, player: :galuria)
+    .last_reply()
     .contains("  On top: Calmora 14, Drevnia 14, Elvany 14. You are 1st on 14.\n")
 }

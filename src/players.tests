@@ -5,6 +5,7 @@ import ./countries { Country }
 import ./deals { Deal, oversold_count, top_marks }
 import ./game { Game }
 import ./green_room { GreenRoom }
+import ./scripts { Session }
 
 // A greedy player oversells every year. An opportunist does so only in the last two years, and only
 // if it speaks late. A banker lends and borrows, and oversells to those with whom it has a favor.
@@ -13,22 +14,19 @@ pub type Strategy = aloof | honest | greedy | opportunist | banker | penitent
 
 pub fn country_for(seed: Int) -> Country { Country.all[seed.floor_mod(8)] }
 
-// Returns the finished game, and all that it printed.
-pub fn play(seed: Int, years: Int, strategy: Strategy) -> (Game, Text) {
-  (started, opening) = game.start(seed, years, country_for(seed))
-  var current = started
-  rest = finish(edit current, strategy)
-  (current, opening + rest)
+// Plays a whole season, as the country for this seed.
+pub fn play_season(seed: Int, years: Int, strategy: Strategy) -> Session {
+  finish(scripts.play(seed, years, [], country_for(seed)), strategy)
 }
 
-// Plays the game to its end, and returns what it printed on the way.
-pub fn finish(edit current: Game, strategy: Strategy) -> Text {
-  var transcript = ""
-  while current.phase is not :over {
-    transcript += "\n" + current.respond(next_line(current, strategy))
+// Plays on to the end of the season.
+pub fn finish(take session: Session, strategy: Strategy) -> Session {
+  while session.game.phase is not :over {
+    line = next_line(session.game, strategy)
+    session = session.then([line])
   }
 
-  transcript
+  session
 }
 
 fn next_line(current: Game, strategy: Strategy) -> Text {
