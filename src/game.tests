@@ -1,6 +1,8 @@
 import ./audit
 import ./players { Strategy }
-import ./scripts { Session, play, to_next_year, to_the_draft, to_the_results }
+import ./scripts {
+  Session, expect_in_order, play, to_next_year, to_the_draft, to_the_results, year_of_cheating,
+}
 
 test "juries are called one at a time, and the show waits for the player's" (
   seed: Int,
@@ -280,7 +282,7 @@ test "the memoirs give each rival's true temperament" (seed: Int) {
 }
 
 test "a rival's refusal of a known cheat fits the terminal" {
-  lines = ["offer b 12 8"] + snubbing("b") + ["offer b 12 8"]
+  lines = ["offer b 12 8"] + year_of_cheating("b") + ["offer b 12 8"]
   reply = play(6, 2, lines).last_reply().lines()[0]
   expect reply.contains("Not with your record.")
   expect reply.size <= 80
@@ -300,19 +302,11 @@ test "a season that all eight share names them all, and fits the terminal" {
   expect finale.lines().filter(line => line.size > 80) == []
 }
 
-// Returns the reply to the last of these lines, in Ardovia's first year.
-fn last_reply(seed: Int, lines: [Text], years: Years = 5) -> Text {
-  var game = start(seed, years, :ardovia).0
-  var reply = ""
-  for line in lines { reply = game.respond(line) }
-  reply
-}
-
 // In seed 19, Calmora still offers 12 for 12 after these lines.
 const four_deals: List<Text> = ["accept h", "accept d", "accept e", "accept b"]
 
 test "a rival takes better terms than its offer, however many deals the player has made since" {
-  expect last_reply(19, four_deals + ["offer c 12 10"]) == """
+  expect play(19, 5, four_deals + ["offer c 12 10"]).last_reply() == """
     Calmora: "We have a deal. We never spoke."
 
     Deal with Brisland: you give 12, they give 10.
@@ -329,8 +323,10 @@ test "a rival takes better terms than its offer, however many deals the player h
 
 test "a rival takes better terms than its counteroffer" {
   lines: List<Text> = ["offer f 10 12", "accept c", "accept h", "accept g", "offer f 12 10"]
-  expect last_reply(3, lines[..4]).contains("Offer from Fjorden: you give 10, they give 10.")
-  expect last_reply(3, lines) == """
+  expect play(3, 5, lines[..4])
+    .last_reply()
+    .contains("Offer from Fjorden: you give 10, they give 10.")
+  expect play(3, 5, lines).last_reply() == """
     Fjorden: "We have a deal. We never spoke."
 
     Deal with Calmora: you give 12, they give 10.
@@ -347,9 +343,10 @@ test "a rival takes better terms than its counteroffer" {
 test "better terms need a meeting, and with none left the rival's offer stands" {
   lines =
     four_deals + ["offer f 8 12", "offer f 8 12", "offer g 8 12", "offer g 8 12", "offer c 12 10"]
-  expect last_reply(19, lines)
+  expect play(19, 5, lines).last_reply()
     == "There's no time for another meeting.\n\n> accept COUNTRY, or done\n"
-  expect last_reply(19, lines + [each("accept c", "offer c 12 12")])
+  expect play(19, 5, lines + [each("accept c", "offer c 12 12")])
+    .last_reply()
     .contains("Deal with Calmora: you give 12, they give 12.")
 }
 
@@ -381,7 +378,7 @@ test "a rival takes any terms as good as its offer, and they don't make it overs
 
 test "the juries still to speak are shown above the draft, on the call and on look" {
   lines: List<Text> = ["accept e", "done", "skip"]
-  expect last_reply(5, lines + each(List<Text>(), ["give b 12", "look"]), years: 1).contains("""
+  expect play(5, 1, lines + each(List<Text>(), ["give b 12", "look"])).last_reply().contains("""
     (+ is a promise kept, and ! is a promise broken)
 
     Still to speak  Seen with
@@ -394,7 +391,7 @@ test "the juries still to speak are shown above the draft, on the call and on lo
 }
 
 test "a player who speaks first sees every rival's partners, but not itself" {
-  expect last_reply(30, ["accept c", "done"], years: 1).contains("""
+  expect play(30, 1, ["accept c", "done"]).last_reply().contains("""
     "Port Amsel, may we have your points, please?"
 
     Still to speak  Seen with
@@ -427,7 +424,7 @@ test "a player who speaks last gets no table, and no extra line" {
 test "a loan spends a meeting and ends that rival's offer, and gets no counteroffer" {
   // Drevnia opens with 12 for 12, and has a weaker song than Ardovia's.
   lines: List<Text> = ["lend d 12", "borrow g 12", "borrow c 10", "borrow h 10"]
-  expect last_reply(1, lines[..1]) == """
+  expect play(1, 5, lines[..1]).last_reply() == """
     Drevnia: "That isn't worth our while. No deal."
 
     You have no deals, and no offers.
@@ -435,9 +432,13 @@ test "a loan spends a meeting and ends that rival's offer, and gets no counterof
     > offer COUNTRY GIVE GET, lend, borrow (3 meetings left), accept, or done
 
     """
-  expect last_reply(1, lines[..2]).starts_with("Galuria: \"Those points are spoken for. No deal.\"")
-  expect last_reply(1, lines[..3]).starts_with("Calmora: \"That isn't worth our while. No deal.\"")
-  expect last_reply(1, lines) == """
+  expect play(1, 5, lines[..2])
+    .last_reply()
+    .starts_with("Galuria: \"Those points are spoken for. No deal.\"")
+  expect play(1, 5, lines[..3])
+    .last_reply()
+    .starts_with("Calmora: \"That isn't worth our while. No deal.\"")
+  expect play(1, 5, lines).last_reply() == """
     Halveth: "We have a deal. We never spoke."
 
     Loan from Halveth: they give 10.
@@ -448,7 +449,7 @@ test "a loan spends a meeting and ends that rival's offer, and gets no counterof
 }
 
 test "a loan leaves the other rivals' offers standing" {
-  expect last_reply(3, ["lend c 10"], years: 3).contains("""
+  expect play(3, 3, ["lend c 10"]).last_reply().contains("""
     Loan to Calmora: you give 10.
     Offer from Halveth: you give 12, they give 10.
     Offer from Galuria: you give 12, they give 10.
@@ -457,9 +458,11 @@ test "a loan leaves the other rivals' offers standing" {
 
 test "after a broken loan, a rival won't lend to the cheat, and its victim still borrows" {
   lines: List<Text> = ["lend e 12", "done", "skip", "give e 10", "announce", "skip", ""]
-  expect last_reply(3, lines + ["borrow b 8"], years: 3)
+  expect play(3, 3, lines + ["borrow b 8"])
+    .last_reply()
     .starts_with("Brisland: \"Pay you first? Not with your record. No deal.\"")
-  expect last_reply(3, lines + ["borrow b 8", "lend e 8"], years: 3)
+  expect play(3, 3, lines + ["borrow b 8", "lend e 8"])
+    .last_reply()
     .contains("\nLoan to Elvany: you give 8.\n")
 }
 
@@ -473,28 +476,14 @@ test "a favor that's owed bars a loan either way, after a deal does and before t
     (to_next_year, "There's no later year to repay it in."),
   ]
   for (lines, expected) in cases {
-    expect last_reply(40, in_debt + lines + [loan], years: 3).lines()[0] == expected
-  }
-}
-
-// Returns all that Ardovia is shown for these lines, which are separated by semicolons.
-fn shown_for(seed: Int, years: Years, lines: Str) -> Text {
-  var game = start(seed, years, :ardovia).0
-  lines.split(';').map(line => game.respond(line)).join("\n")
-}
-
-const show = "done;skip;announce;skip"
-
-fn expect_in_order(text: Str, parts: [Text]) {
-  var rest = text
-  for part in parts {
-    expect rest.contains(part)
-    rest = rest.cut_text(part).1 else panic("it's there")
+    expect play(40, 3, in_debt + lines + [loan]).last_reply().lines()[0] == expected
   }
 }
 
 test "a loan that's overpaid earns the points promised, and is repaid when the lender has buzz" {
-  shown = shown_for(3, 3, "lend c 10;done;skip;give c 12;announce;skip;;offer c 12 12;{show}")
+  lines = ["lend c 10", "done", "skip", "give c 12", "announce", "skip", "", "offer c 12 12"]
+    + to_the_results
+  shown = play(3, 3, lines).shown()
   expect_in_order(shown, [
     "\n   12  Calmora           24  keeps your 10; a loan\n",
     "\n  Kept: promised Calmora 10, gave 12.\n    Calmora now owes Ardovia (you) 10.\n  On top:",
@@ -509,7 +498,12 @@ test "a loan that's overpaid earns the points promised, and is repaid when the l
 }
 
 test "a debt is shown until the last year brings it due, and breaking it is a betrayal" {
-  shown = shown_for(40, 3, "borrow c 12;{show};;season;{show};;done;skip;give c 10;announce;skip")
+  lines = ["borrow c 12"]
+    + to_next_year
+    + ["season"]
+    + to_next_year
+    + ["done", "skip", "give c 10", "announce", "skip"]
+  shown = play(40, 3, lines).shown()
   debt = "\n\nYou owe Calmora 12, from year 1.\n\n"
   expect_in_order(shown, [
     "\n  Kept: promised Ardovia (you) 12, gave 12.\n    Ardovia (you) now owes Calmora 12.\n  Kept:",
@@ -529,13 +523,13 @@ test "a debt is shown until the last year brings it due, and breaking it is a be
 }
 
 test "a broken loan makes the press, and leaves no favor" {
-  lent = shown_for(3, 3, "lend e 12;done;skip;give e 10;announce;skip;")
+  lent = play(3, 3, ["lend e 12", "done", "skip", "give e 10", "announce", "skip", ""]).shown()
   expect_in_order(lent, [
     "\n   10  Elvany            42  BETRAYAL: breaks your 12; a loan\n",
     "\n  Ardovia (you) promised Elvany 12, gave 10.\n    It was a loan.\n",
   ])
 
-  borrowed = shown_for(4, 2, "borrow d 12;{show};")
+  borrowed = play(4, 2, ["borrow d 12"] + to_next_year).shown()
   expect_in_order(borrowed, [
     "\n  BROKEN: promised Ardovia (you) 12, gave 1.\n",
     "\n    It was a loan. Drevnia finished just 3 ahead of Ardovia.\n",
@@ -546,8 +540,10 @@ test "a broken loan makes the press, and leaves no favor" {
 }
 
 test "a lender that betrays its debtor loses the favor" {
-  shown =
-    shown_for(4, 3, "lend b 8;{show};;look;offer b 12 8;done;skip;give b 1;look;announce;skip;")
+  lines = ["lend b 8"]
+    + to_next_year
+    + ["look", "offer b 12 8", "done", "skip", "give b 1", "look", "announce", "skip", ""]
+  shown = play(4, 3, lines).shown()
   debt = "\n\nBrisland owes you 8, from year 1.\n\n"
   expect_in_order(shown, [
     "{debt}It's too early",
@@ -562,8 +558,8 @@ test "a lender that betrays its debtor loses the favor" {
 }
 
 test "a lender that pays its debtor back keeps the favor" {
-  shown =
-    shown_for(78, 3, "lend f 12;{show};;offer f 12 10;done;skip;give f 1;announce;skip;;{show}")
+  lines = ["lend f 12"] + to_next_year + ["offer f 12 10"] + year_of_cheating("f") + to_the_results
+  shown = play(78, 3, lines).shown()
   expect_in_order(shown, [
     "\n  Broken, as payback: promised Fjorden 12, gave 1.\n  On top:",
     "\nFjorden owes you 12, from year 1.\n",
@@ -573,7 +569,7 @@ test "a lender that pays its debtor back keeps the favor" {
 }
 
 test "favors are listed alphabetically, and two that fall due together can oversell the player" {
-  shown = shown_for(12, 3, "borrow d 12;borrow c 12;{show};;{show}")
+  shown = play(12, 3, ["borrow d 12", "borrow c 12"] + to_next_year + to_the_results).shown()
   expect_in_order(shown, [
     "now owes Drevnia 12.\n",
     "now owes Calmora 12.\n",
@@ -586,12 +582,9 @@ test "favors are listed alphabetically, and two that fall due together can overs
   ])
 }
 
-// Returns the lines that play out a year in which the player gives this rival just 1 point.
-fn snubbing(rival: Str) -> List<Text> { ["done", "skip", "give {rival} 1", "announce", "skip", ""] }
-
 test "an apology spends a meeting, and leaves the rival's offer on the table" {
-  lines = ["accept f"] + snubbing("f") + ["offer f 12 12", "apologize f"]
-  expect last_reply(5, lines, years: 3) == """
+  lines = ["accept f"] + year_of_cheating("f") + ["offer f 12 12", "apologize f"]
+  expect play(5, 3, lines).last_reply() == """
     Fjorden: "Flowers? Well, it's a start."
     Fjorden now trusts you 40%.
 
@@ -603,13 +596,15 @@ test "an apology spends a meeting, and leaves the rival's offer on the table" {
     > offer COUNTRY GIVE GET, lend, borrow (2 meetings left), accept, or done
 
     """
-  expect last_reply(5, lines + ["accept f"], years: 3)
+  expect play(5, 3, lines + ["accept f"])
+    .last_reply()
     .contains("Deal with Fjorden: you give 12, they give 8.")
 }
 
 test "the trust that an apology wins counts at once, and carries on into later years" {
-  betrayal = "accept d;done;give d 1;announce;skip"
-  shown = shown_for(2, 3, "{betrayal};;offer d 12 10;apologize d;offer d 12 10;look;{show};")
+  betrayal: List<Text> = ["accept d", "done", "give d 1", "announce", "skip"]
+  lines = betrayal + ["", "offer d 12 10", "apologize d", "offer d 12 10", "look"] + to_next_year
+  shown = play(2, 3, lines).shown()
   expect_in_order(shown, [
     "\nDrevnia     before you         20%",
     "\nDrevnia: \"Pay you first? Not with your record. No deal.\"\n",
@@ -626,25 +621,26 @@ test "each victim takes one apology, and the betrayals stay in the season's tabl
     "accept c", "accept g", "done", "skip", "give c 1", "give g 2", "announce", "skip", "",
   ]
   apologies: List<Text> = ["Apologize Cal", "apologize c", "apologize g"]
-  expect_in_order(shown_for(3, 2, (lines + apologies).join(";")), [
+  expect_in_order(play(3, 2, lines + apologies).shown(), [
     "\nCalmora now trusts you 35%.\n\nYou have no deals, and no offers.\n",
     "\nYou've already apologized to them.\n\n> offer COUNTRY GIVE GET (3 meetings left)",
     "\nGaluria now trusts you 35%.\n",
     "(2 meetings left)",
   ])
-  expect last_reply(3, lines + apologies + ["season"], years: 2).cut('>').0
-    == last_reply(3, lines + ["season"], years: 2).cut('>').0
+  expect play(3, 2, lines + apologies + ["season"]).last_reply().cut('>').0
+    == play(3, 2, lines + ["season"]).last_reply().cut('>').0
 }
 
 test "payback calls for no apology" {
-  expect_in_order(shown_for(36, 2, "accept b;done;skip;give b 1;announce;skip;;apologize b"), [
+  lines = ["accept b"] + year_of_cheating("b") + ["apologize b"]
+  expect_in_order(play(36, 2, lines).shown(), [
     "Broken, as payback: promised Brisland 12, gave 1.",
     "\nYou didn't betray them last year.\n",
   ])
 }
 
 test "an apology needs the next year's green room, no earlier apology, and last of all a meeting" {
-  year = snubbing("d")
+  year = year_of_cheating("d")
   no_time: List<Text> = List.filled(4, "borrow b 8")
   cases: List<(List<Text>, Text, Text)> = [
     (year[..4], "d", "You can't do that just now."),
@@ -657,23 +653,24 @@ test "an apology needs the next year's green room, no earlier apology, and last 
     (year + ["apologize d"] + to_next_year, "d", "You didn't betray them last year."),
   ]
   for (lines, rival, expected) in cases {
-    reply = last_reply(4, ["accept d"] + lines + ["apologize {rival}"], years: 3)
+    reply = play(4, 3, ["accept d"] + lines + ["apologize {rival}"]).last_reply()
     expect reply.lines()[0] == expected
   }
 }
 
 test "an apology can take trust past 50, and a lost favor stays lost" {
-  earlier = "lend e 12;{show};;offer e 12 8;{show}"
-  shown =
-    shown_for(13, 4, "{earlier};;offer e 12 8;done;skip;give e 1;announce;skip;;apologize e;{show}")
+  earlier = ["lend e 12"] + to_next_year + ["offer e 12 8"] + to_the_results
+  lines = earlier + ["", "offer e 12 8"] + year_of_cheating("e") + ["apologize e"] + to_the_results
+  shown = play(13, 4, lines).shown()
   (_, some(later)) = shown.cut_text("Elvany no longer owes") else panic("no favor was lost")
   expect_in_order(later, ["\nElvany      before you         44%", "\nElvany now trusts you 64%.\n"])
   expect not later.contains(" owes") and not later.contains("Favor")
 }
 
 test "an apology can follow a deal, and each year's broken loan can have its own" {
-  breach = "done;skip;give h 8;announce;skip"
-  shown = shown_for(6, 3, "lend h 10;{breach};;lend h 10;apologize h;{breach};;apologize h")
+  breach: List<Text> = ["done", "skip", "give h 8", "announce", "skip"]
+  lines = ["lend h 10"] + breach + ["", "lend h 10", "apologize h"] + breach + ["", "apologize h"]
+  shown = play(6, 3, lines).shown()
   expect_in_order(shown, [
     "\nHalveth now trusts you 40%.\n\nLoan to Halveth: you give 10.\n",
     "\nHalveth     after you          10%",
@@ -683,10 +680,9 @@ test "an apology can follow a deal, and each year's broken loan can have its own
 
 test "a betrayal and an apology never win more trust than keeping the promise does" {
   // Brisland's trust is down to 20, and then the player betrays Calmora, and perhaps Brisland too.
-  lines = ["offer b 12 8"] + snubbing("b") + ["offer b 12 8", "offer c 12 8"] + to_the_draft
-  so_far = lines.join(";")
-  fair = shown_for(1, 5, "{so_far};give c 2;give b 12;announce;skip;")
-  foul = shown_for(1, 5, "{so_far};give c 2;give b 1;announce;skip;;apologize b")
+  lines = ["offer b 12 8"] + year_of_cheating("b") + ["offer b 12 8", "offer c 12 8"] + to_the_draft
+  fair = play(1, 5, lines + ["give c 2", "give b 12", "announce", "skip", ""]).shown()
+  foul = play(1, 5, lines + ["give c 2", "give b 1", "announce", "skip", "", "apologize b"]).shown()
   expect_in_order(fair, ["=== Year 3", "\nBrisland    before you         15%"])
   expect_in_order(foul, [
     "=== Year 3",
@@ -696,13 +692,14 @@ test "a betrayal and an apology never win more trust than keeping the promise do
 }
 
 test "a broken favor can be apologized for" {
-  lines = ["borrow c 12"] + to_next_year + snubbing("c") + ["apologize c"]
-  shown = shown_for(10, 5, lines.join(";"))
+  lines = ["borrow c 12"] + to_next_year + year_of_cheating("c") + ["apologize c"]
+  shown = play(10, 5, lines).shown()
   expect_in_order(shown, ["It was a favor.", "\nCalmora now trusts you 40%.\n"])
 }
 
 test "a rival that's cheated of a loan gives the player 1 point" {
-  expect shown_for(1144, 5, "lend g 12;done;skip;give g 1;announce;skip").contains("""
+  lines = ["lend g 12"] + to_the_draft + ["give g 1", "announce", "skip"]
+  expect play(1144, 5, lines).shown().contains("""
       Ardovia 1, Calmora 2, Fjorden 4, Drevnia 6, Brisland 8, Halveth 10...
       "And our top marks, 12 points, go to Elvany!"
       Kept: promised Brisland 8, gave 8.
@@ -712,7 +709,8 @@ test "a rival that's cheated of a loan gives the player 1 point" {
 }
 
 test "a rival that's cheated of a favor gives the player 1 point, however small the shortfall" {
-  shown = shown_for(113, 2, "borrow f 12;{show};;done;skip;give f 10;announce;skip")
+  lines = ["borrow f 12"] + to_next_year + ["done", "skip", "give f 10", "announce", "skip"]
+  shown = play(113, 2, lines).shown()
   expect_in_order(shown, [
     "\n  BROKEN: promised Fjorden 12, gave 10.\n",
     "\n2nd jury: Fjorden\n",
@@ -722,15 +720,15 @@ test "a rival that's cheated of a favor gives the player 1 point, however small 
 }
 
 test "a rival hits back for a broken loan only in that contest, and only if it's still to speak" {
-  breach = "lend d 10;done;skip;give d 8;announce;skip"
-  expect_in_order(shown_for(11, 2, "{breach};;{show}"), [
+  breach: List<Text> = ["lend d 10", "done", "skip", "give d 8", "announce", "skip"]
+  expect_in_order(play(11, 2, breach + [""] + to_the_results).shown(), [
     "\n3rd jury: Drevnia\n",
     "\n  Ardovia 1, Halveth 2, Calmora 4, Brisland 6, Elvany 8, Galuria 10...\n",
     "=== Year 2 of 2 ===",
     "\n7th jury: Drevnia\n",
     "Galuria 10...\n  \"And our top marks, 12 points, go to Ardovia!\"\n  BROKEN: promised Brisland",
   ])
-  expect_in_order(shown_for(19, 2, breach), [
+  expect_in_order(play(19, 2, breach).shown(), [
     "\n3rd jury: Drevnia\n",
     "\n  Galuria 1, Fjorden 2, Elvany 4, Brisland 6, Ardovia 8, Calmora 10...\n",
     "\n  BROKEN: promised Drevnia 10, gave 8.\n",
@@ -741,12 +739,13 @@ test "a player who's dealt sly gets no offer for a mark that it owes" {
   // Both of these seeds deal Ardovia sly.
   seed = each(81, 140)
   expect Season.new(seed, 2).temperament_of(:ardovia) == :sly
-  expect last_reply(seed, ["borrow g 12"] + to_next_year, years: 2)
+  expect play(seed, 2, ["borrow g 12"] + to_next_year)
+    .last_reply()
     .contains("\n\nFavor to Galuria: you give 12.\n\n> offer")
 }
 
 test "a player who's dealt sly doesn't change whom the rivals are seen with" {
-  expect last_reply(140, ["borrow g 12"] + to_next_year, years: 2).contains("""
+  expect play(140, 2, ["borrow g 12"] + to_next_year).last_reply().contains("""
     Calmora     before you         50%     1         1  Brisland
     Fjorden     before you         50%     2         1
     Galuria     before you         50%     3         0
@@ -767,7 +766,7 @@ test "a season reads the same whichever temperament the player is dealt" {
 }
 
 // In seed 0, these two years leave Brisland with no trust in the player.
-const to_no_trust: List<Text> = (["offer b 12 8"] + snubbing("b")).repeat(2)
+const to_no_trust: List<Text> = (["offer b 12 8"] + year_of_cheating("b")).repeat(2)
 
 test "an apology that would gain nothing is a mistake, which comes just before having no meeting" {
   // Keeping the loan would have left Brisland's trust at 0 too, since Calmora was betrayed.
@@ -777,22 +776,24 @@ test "an apology that would gain nothing is a mistake, which comes just before h
   wasted = "An apology would win nothing back.\n\n> "
   lines = to_no_trust + betrayals
   for tries in 1..=2 {
-    expect last_reply(0, lines + List.filled(tries, "apologize b"), years: 4)
+    expect play(0, 4, lines + List.filled(tries, "apologize b")).last_reply()
       == "{wasted}offer COUNTRY GIVE GET (4 meetings left), accept COUNTRY, or done\n"
   }
 
-  expect last_reply(0, lines + ["apologize b", "apologize c"], years: 4)
+  expect play(0, 4, lines + ["apologize b", "apologize c"])
+    .last_reply()
     .contains("\nCalmora now trusts you 25%.\n")
 
   no_time = lines + ["apologize c", "offer d 8 12", "offer e 8 12", "offer f 8 12"]
-  expect last_reply(0, no_time + ["apologize b"], years: 4) == "{wasted}accept COUNTRY, or done\n"
-  expect last_reply(0, no_time + ["apologize c"], years: 4)
+  expect play(0, 4, no_time + ["apologize b"]).last_reply() == "{wasted}accept COUNTRY, or done\n"
+  expect play(0, 4, no_time + ["apologize c"])
+    .last_reply()
     .starts_with("You've already apologized to them.\n")
 }
 
 test "an apology that gains less than 20 is still taken" {
-  lines = to_no_trust + ["lend b 8"] + snubbing("b") + ["apologize b", "apologize b"]
-  expect_in_order(shown_for(0, 4, lines.join(";")), [
+  lines = to_no_trust + ["lend b 8"] + year_of_cheating("b") + ["apologize b", "apologize b"]
+  expect_in_order(play(0, 4, lines).shown(), [
     "\nBrisland now trusts you 12%.\n",
     "\nYou've already apologized to them.\n\n> offer COUNTRY GIVE GET (3 meetings left)",
   ])
@@ -800,11 +801,14 @@ test "an apology that gains less than 20 is still taken" {
 
 test "what's printed follows the rules, even for a player who apologizes with no trust left" {
   // A rival takes a loan whatever its trust, so the same three can be betrayed year after year.
-  year = "lend b 8;lend c 8;lend d 8;done;skip;give b 1;give c 2;give d 4;announce;skip;"
-  lines = "{year};{year};apologize b;apologize c;{year};".repeat(3) + year
+  year: List<Text> = [
+    "lend b 8", "lend c 8", "lend d 8", "done", "skip", "give b 1", "give c 2", "give d 4",
+    "announce", "skip", "",
+  ]
+  lines = (year + year + ["apologize b", "apologize c"] + year).repeat(3) + year
   var all = ""
   for seed in 0..8 {
-    transcript = start(seed, 10, :ardovia).1 + "\n" + shown_for(seed, 10, lines)
+    transcript = play(seed, 10, lines).transcript()
     audit.check(transcript, "Ardovia", 10)
     all += transcript
   }

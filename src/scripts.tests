@@ -8,6 +8,11 @@ pub const to_the_draft: List<Text> = ["done", "skip"]
 pub const to_the_results: List<Text> = to_the_draft + ["announce", "skip"]
 pub const to_next_year: List<Text> = to_the_results + [""]
 
+// Goes from the green room to the next one, and gives this rival just 1 point on the way.
+pub fn year_of_cheating(rival: Str) -> List<Text> {
+  to_the_draft + ["give {rival} 1", "announce", "skip", ""]
+}
+
 // A game, and all that it has printed.
 pub data Session { game: Game, opening: Text, replies: List<Text> = [] }
 
@@ -30,3 +35,11 @@ pub fn Session.shown(self) -> Text { @replies.join("\n") }
 
 // Returns all that the terminal would have printed.
 pub fn Session.transcript(self) -> Text { @opening + "\n" + @shown() }
+
+pub fn expect_in_order(text: Str, parts: [Text]) {
+  var rest = text
+  for part in parts {
+    expect rest.contains(part)
+    rest = rest.cut_text(part).1 else panic("it's there")
+  }
+}
