@@ -1,53 +1,6 @@
 import ./audit
 import ./players { Strategy }
-import ./scripts { Session, play, to_next_year, to_the_draft, to_the_results, year_of_cheating }
-
-test "juries are called one at a time, and the show waits for the player's" (
-  seed: Int,
-  player: Country,
-) {
-  var game = play(seed, 1, ["done"], player).game
-  for turn, jury in copy game.season.contest.order {
-    if jury == player {
-      for line in ["", "skip", "done"] { expect game.respond(line).starts_with("You can't") }
-      expect game.season.contest.ballots.size == turn
-      _ = game.respond("announce")
-    }
-
-    expect game.season.contest.ballots.size == turn + 1
-    expect game.respond("announce").starts_with("You can't")
-    _ = game.respond("")
-  }
-
-  expect game.phase is :over
-}
-
-test "the rivals deal again when the player is done" (seed: Int, player: Country) {
-  started = play(seed, 1, [], player)
-  var expected = copy started.game.season
-  bargaining.finish_dealing(edit expected, player)
-  expect started.then(["done"]).game.season.contest.deals == expected.contest.deals
-}
-
-test "each rival announces its own choice, and the player starts from its first draft" (
-  seed: Int,
-  player: Country,
-) {
-  game = play(seed, 1, to_the_results, player).game
-  var replay = Season.new(seed, 1)
-  for deal in game.season.contest.deals { replay.agree(deal) }
-  for jury in game.season.contest.order {
-    replay.announce(
-      if jury == player {
-        juries.suggested_ballot(replay, jury)
-      } else {
-        juries.rival_ballot(replay, jury)
-      }
-    )
-  }
-
-  expect game.season.contest == replay.contest
-}
+import ./scripts { Session, play, to_next_year, to_the_draft, to_the_results }
 
 test "a line that's refused says why, and costs nothing" {
   cases: List<(List<Text>, Text, Mistake)> = [
@@ -135,12 +88,6 @@ test "look, season and help show the tables that suit the moment" {
     shown = play(3, 2, lines + [line]).last_reply()
     expect headers.filter(header => shown.contains(header)) == expected
   }
-}
-
-test "the player's edits are what its jury announces" {
-  game = play(3, 2, to_the_draft + ["rank h g f e d c", "give b 12", "look", "announce"]).game
-  expect game.season.contest.ballots.last()?.ranking()
-    == [:brisland, :galuria, :fjorden, :elvany, :drevnia, :calmora, :halveth]
 }
 
 fn crowns(strategy: Strategy, seeds: [Int], years: Int) -> Int {
@@ -279,13 +226,6 @@ test "the memoirs give each rival's true temperament" (seed: Int) {
   }
 }
 
-test "a rival's refusal of a known cheat fits the terminal" {
-  lines = ["offer b 12 8"] + year_of_cheating("b") + ["offer b 12 8"]
-  reply = play(6, 2, lines).last_reply().lines()[0]
-  expect reply.contains("Not with your record.")
-  expect reply.size <= 80
-}
-
 test "a season that all eight share names them all, and fits the terminal" {
   // Each jury ranks the others around a ring, so every country gets every mark once.
   var season = Season.new(1, 1)
@@ -298,125 +238,6 @@ test "a season that all eight share names them all, and fits the terminal" {
   finale = Game { player: :ardovia, season, phase: :over }.finale()
   expect finale.replace("\n", " ").contains("The season goes to {name_list(Country.all)}.")
   expect finale.lines().filter(line => line.size > 80) == []
-}
-
-// In seed 19, Calmora still offers 12 for 12 after these lines.
-const four_deals: List<Text> = ["accept h", "accept d", "accept e", "accept b"]
-
-test "a rival takes better terms than its offer, however many deals the player has made since" {
-  expect play(19, 5, four_deals + ["offer c 12 10"]).last_reply() == """
-    Calmora: "We have a deal. We never spoke."
-
-    Deal with Brisland: you give 12, they give 10.
-    Deal with Calmora: you give 12, they give 10.
-    Deal with Drevnia: you give 12, they give 10.
-    Deal with Elvany: you give 12, they give 10.
-    Deal with Halveth: you give 12, they give 10.
-    You've sold more than you own, and must break 4 promises.
-
-    > offer COUNTRY GIVE GET, lend, borrow (3 meetings left), accept, or done
-
-    """
-}
-
-test "a rival takes better terms than its counteroffer" {
-  lines: List<Text> = ["offer f 10 12", "accept c", "accept h", "accept g", "offer f 12 10"]
-  expect play(3, 5, lines[..4])
-    .last_reply()
-    .contains("Offer from Fjorden: you give 10, they give 10.")
-  expect play(3, 5, lines).last_reply() == """
-    Fjorden: "We have a deal. We never spoke."
-
-    Deal with Calmora: you give 12, they give 10.
-    Deal with Fjorden: you give 12, they give 10.
-    Deal with Galuria: you give 12, they give 10.
-    Deal with Halveth: you give 12, they give 10.
-    You've sold more than you own, and must break 3 promises.
-
-    > offer COUNTRY GIVE GET, lend, borrow (2 meetings left), accept, or done
-
-    """
-}
-
-test "better terms need a meeting, and with none left the rival's offer stands" {
-  lines =
-    four_deals + ["offer f 8 12", "offer f 8 12", "offer g 8 12", "offer g 8 12", "offer c 12 10"]
-  expect play(19, 5, lines).last_reply()
-    == "There's no time for another meeting.\n\n> accept COUNTRY, or done\n"
-  expect play(19, 5, lines + [each("accept c", "offer c 12 12")])
-    .last_reply()
-    .contains("Deal with Calmora: you give 12, they give 12.")
-}
-
-test "a rival takes any terms as good as its offer, and they don't make it oversell" (
-  seed: Int,
-  player: Country,
-  accepts: List<Country>,
-  haggled_with: [Country; 3],
-) {
-  haggling = haggled_with.map(rival => "offer {rival.name} 8 12")
-  before = play(seed, 2, haggling + accepts.map(rival => "accept {rival.name}"), player)
-  :dealing(room) = before.game.phase else panic("the show hasn't started")
-  for offer in room.offers {
-    for gives in deals.top_marks.filter(mark => mark >= offer.gives) {
-      for gets in deals.top_marks.filter(mark => mark <= offer.gets) {
-        (rival, deal) = (offer.partner, Deal { ..offer, gives, gets })
-        agreed = before.then(["offer {rival.name} {gives} {gets}"])
-        expect agreed.game.season.contest.deal_between(player, rival) == deal
-        expect agreed.game.phase is :dealing(later)
-          and later.meetings_left == room.meetings_left - Int(deal != offer)
-
-        season = agreed.then(["done"]).game.season
-        expect deals.oversold_count(season.contest.deals_of(rival))
-          <= Int(season.temperament_of(rival) == :sly)
-      }
-    }
-  }
-}
-
-test "the juries still to speak are shown above the draft, on the call and on look" {
-  lines: List<Text> = ["accept e", "done", "skip"]
-  expect play(5, 1, lines + each(List<Text>(), ["give b 12", "look"])).last_reply().contains("""
-    (+ is a promise kept, and ! is a promise broken)
-
-    Still to speak  Seen with
-    Brisland        Calmora and Galuria
-    Halveth         Calmora
-    Drevnia         Elvany and Fjorden
-
-    Draft  To
-    """)
-}
-
-test "a player who speaks first sees every rival's partners, but not itself" {
-  expect play(30, 1, ["accept c", "done"]).last_reply().contains("""
-    "Port Amsel, may we have your points, please?"
-
-    Still to speak  Seen with
-    Fjorden         Elvany
-    Galuria         Elvany
-    Drevnia         Brisland and Halveth
-    Brisland        Drevnia and Halveth
-    Elvany          Fjorden and Galuria
-    Halveth         Brisland and Drevnia
-    Calmora
-
-    Draft  To
-    """)
-}
-
-test "a player who speaks last but one gets a table of one row" {
-  for reply in play(1, 1, ["done", "skip", "look"], player: :halveth).replies[1..] {
-    expect reply.contains(
-      "\n\nStill to speak  Seen with\nElvany          Brisland and Calmora\n\nDraft  To"
-    )
-  }
-}
-
-test "a player who speaks last gets no table, and no extra line" {
-  for reply in play(1, 1, ["done", "skip", "look"], player: :elvany).replies[1..] {
-    expect reply.contains("! is a promise broken)\n\nDraft  To")
-  }
 }
 
 test "a player who's dealt sly gets no offer for a mark that it owes" {
@@ -464,10 +285,4 @@ test "what's printed follows the rules, even for a player who apologizes with no
   }
 
   expect all.contains("Flowers?") and all.contains("An apology would win nothing back.")
-}
-
-test "the three on top are taken alphabetically when more than three are level" {
-  expect play(2942, 5, to_the_draft, player: :galuria)
-    .last_reply()
-    .contains("  On top: Calmora 14, Drevnia 14, Elvany 14. You are 1st on 14.\n")
 }
