@@ -2,7 +2,7 @@
 // play the game are in play/, by subject.
 import ./audit
 import ./players
-import ./scripts { Session, play, to_next_year, to_the_draft, to_the_results }
+import ./scripts { Session, expect_in_order, play, to_next_year, to_the_draft, to_the_results }
 
 test "a line that's refused says why, and costs nothing" {
   cases: List<(List<Text>, Text, Mistake)> = [
@@ -47,6 +47,24 @@ test "a line that's refused says why, and costs nothing" {
     expect refused.game.phase == before.game.phase
     expect refused.game.season.contest == before.game.season.contest
   }
+}
+
+test "a line of the wrong shape is answered with an example, and play goes on" {
+  dealing: List<Text> = ["help", "sing", "offer c 12", "offer c 12 6", "accept"]
+  voting: List<Text> = ["give b 7", "rank b brisland", "rank h, g", "announce"]
+  bad_offer = "Write 'offer Calmora 12 10' to give 12 and get 10. Each must be 8, 10 or 12."
+  expect_in_order(play(1, 1, dealing + to_the_draft + voting).shown(), [
+    "{briefings.help}\n> offer",
+    "\nThat's not a command. Type 'help' for the list.\n",
+    "\n{bad_offer}\n",
+    "\n{bad_offer}\n",
+    "\nName one country, as in 'accept Calmora'.\n\n> offer COUNTRY GIVE GET (4 meetings left)",
+    "\nThe songs are sung, and the lines are open to the juries.\n\n1st jury: Brisland\n",
+    "\nWrite it as 'give Calmora 12'. The marks are 12, 10, 8, 6, 4, 2 and 1.\n",
+    "\nName each country once, from the top down, as in 'rank Calmora Elvany'.\n",
+    "\n  Drevnia 1, Calmora 2, Brisland 4, Elvany 6, Fjorden 8, Galuria 10...\n",
+    "go to Halveth!\"\n  On top: Galuria 38, Elvany 32, Halveth 32. You are 7th on 9.\n",
+  ])
 }
 
 test "every reason for refusing a line fits the terminal" {

@@ -46,6 +46,23 @@ test "a bad option is refused" with scenarios {
   with_tool(() => {
     expect run_command(each("--years 0", "--country narnia", "--seed x")).exit_code == 2
     expect run_command("--years 0").stderr == "top-marks: --years must be at least 1 (see --help)\n"
+    expect run_command("--years 0").stdout == ""
+  })
+}
+
+test "--help lists the options" with scenarios {
+  with_tool(() => {
+    expect run_command("--help").stdout == """
+      usage: top-marks [options]
+      And Our Top Marks: trade votes at a song contest, and pick the promises to keep.
+        --country NAME  the delegation that you lead: any beginning, in any case, of
+                        one of ardovia, brisland, calmora, drevnia, elvany, fjorden,
+                        galuria, halveth (ardovia by default)
+        --years N       how many contests to play (at least 1) (5 by default)
+        --seed N        replay the season that has this number
+        -h, --help
+
+      """
   })
 }
 

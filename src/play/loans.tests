@@ -151,6 +151,19 @@ test "a lender that betrays its debtor loses the favor" {
   expect shown.count(debt) == 5 and not shown.contains("Favor")
 }
 
+test "a rival that betrays the player loses its favor too" {
+  lines = ["borrow h 8"] + to_next_year + ["offer h 12 8", "done", "announce", "skip", ""]
+  session = play(65, 3, lines)
+  expect_in_order(session.shown(), [
+    "\nYou owe Halveth 8, from year 1.\n\nDraft",
+    "\n  BROKEN: promised Ardovia (you) 8, gave 1.\n    Ardovia (you) no longer owes Halveth 8.\n",
+    "\n    It had already pocketed 12. Halveth finished just 4 ahead of Ardovia.\n",
+  ])
+  last_year = session.last_reply()
+  expect last_year.starts_with("=== Year 3 of 3 ===")
+  expect not last_year.contains("You owe") and not last_year.contains("Favor")
+}
+
 test "a lender that pays its debtor back keeps the favor" {
   lines = ["lend f 12"] + to_next_year + ["offer f 12 10"] + year_of_cheating("f") + to_the_results
   shown = play(78, 3, lines).shown()
