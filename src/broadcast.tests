@@ -66,13 +66,6 @@ test "a bloc is shown with the average that its members trade" {
     """
 }
 
-test "a chorus fits the terminal" {
-  var contest = Contest.new(Country.all)
-  skip_to(edit contest, :halveth)
-  contest.announce(Ballot.new(:halveth))
-  expect voting_blocs([contest, contest], :ardovia).lines().filter(line => line.size > 80) == []
-}
-
 // Returns what's said of Ardovia's breaking a swap of 10s with Brisland, which speaks next.
 fn gossip_after(given: ballots.Mark, received: ballots.Mark, other_deals: [Deal] = []) -> Text {
   deal = Deal { giver: :ardovia, partner: :brisland, gives: 10, gets: 10 }

@@ -1,27 +1,12 @@
-import ./ballots { Ballot, Mark, scale }
-import ./fixtures { giving, one_way }
+import ./ballots { Mark, scale }
+import ./fixtures { finish_contest, giving, one_way }
 import ./seasons { Season }
-
-// Plays out the contest, in which these two give each other these marks.
-fn exchange(edit season: Season, one: Country, gives: Mark, other: Country, gets: Mark) {
-  while season.contest.next_jury() is some(jury) {
-    season.announce(
-      if jury == one {
-        giving(jury, other, gives)
-      } else if jury == other {
-        giving(jury, one, gets)
-      } else {
-        Ballot.new(jury)
-      }
-    )
-  }
-}
 
 // Returns the end of a first year, in which Ardovia lent Calmora 10 and gave it this mark.
 fn after_loan(seed: Int, years: Int, given: Mark) -> Season {
   var season = Season.new(seed, years)
   season.agree(one_way(:loan, :ardovia, :calmora, 10))
-  exchange(edit season, :ardovia, given, :calmora, 1)
+  finish_contest(edit season, [giving(:ardovia, :calmora, given), giving(:calmora, :ardovia, 1)])
   season
 }
 
@@ -35,7 +20,7 @@ test "a kept loan leaves a favor of the points promised, and a broken one leaves
 test "a kept swap leaves no favor" (seed: Int) {
   var season = Season.new(seed, 3)
   season.agree(Deal { giver: :ardovia, partner: :calmora, gives: 10, gets: 10 })
-  exchange(edit season, :ardovia, 12, :calmora, 12)
+  finish_contest(edit season, [giving(:ardovia, :calmora, 12), giving(:calmora, :ardovia, 12)])
   expect season.favors.is_empty()
 }
 
@@ -53,7 +38,7 @@ test "a favor falls due once, when its lender first has three stars or else in t
       == if is_due { [one_way(:favor, :calmora, :ardovia, 10)] } else { [] }
 
     // Whether it's repaid makes no difference, and nor does a low mark that breaks no promise.
-    exchange(edit season, :ardovia, 1, :calmora, repaid)
+    finish_contest(edit season, [giving(:ardovia, :calmora, 1), giving(:calmora, :ardovia, repaid)])
     expect season.favors == if has_fallen_due { [] } else { [ten_owed] }
   }
 
@@ -68,7 +53,7 @@ test "a favor is lost by its lender's betrayal of the debtor, and by nothing els
     season.begin_next_year()
     if season.favors.is_empty() { continue }
     season.agree(Deal { giver: :ardovia, partner, gives: 8, gets: 8 })
-    exchange(edit season, :ardovia, gives, partner, gets)
+    finish_contest(edit season, [giving(:ardovia, partner, gives), giving(partner, :ardovia, gets)])
 
     is_payback = gives < 8 and gets < 8 and season.contest.speaks_before(partner, :ardovia)
     is_lost = partner == :calmora and gives < 8 and not is_payback

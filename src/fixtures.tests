@@ -22,22 +22,18 @@ pub fn skip_to(edit contest: Contest, jury: Country) {
   while contest.next_jury() is some(next) and next != jury { contest.announce(Ballot.new(next)) }
 }
 
+// Plays out the contest. Each jury announces its ballot from this list, or else an unedited one.
+pub fn finish_contest(edit season: Season, ballots: [Ballot] = []) {
+  while season.contest.next_jury() is some(jury) {
+    season.announce(ballots.first_where(ballot => ballot.jury == jury) else Ballot.new(jury))
+  }
+}
+
 // Returns the start of a second year. In the first, the cheat took the victim's 12 and gave 1 back.
 pub fn year_after_betrayal(seed: Int, years: Int, cheat: Country, victim: Country) -> Season {
   var season = Season.new(seed, years)
   season.agree(Deal { giver: cheat, partner: victim, gives: 12, gets: 12 })
-  while season.contest.next_jury() is some(jury) {
-    season.announce(
-      if jury == cheat {
-        giving(jury, victim, 1)
-      } else if jury == victim {
-        giving(jury, cheat, 12)
-      } else {
-        Ballot.new(jury)
-      }
-    )
-  }
-
+  finish_contest(edit season, [giving(cheat, victim, 1), giving(victim, cheat, 12)])
   season.begin_next_year()
   season
 }

@@ -121,7 +121,7 @@ test "a season that all eight share names them all, and fits the terminal" {
 
   finale = Game { player: :ardovia, season, phase: :over }.finale()
   expect finale.replace("\n", " ").contains("The season goes to {name_list(Country.all)}.")
-  expect finale.lines().filter(line => line.size > 80) == []
+  expect audit.too_wide(finale) == []
 }
 
 test "a player who's dealt sly gets no offer for a mark that it owes" {

@@ -1,15 +1,9 @@
-import ./fixtures { giving, one_way, year_after_betrayal }
+import ./fixtures { finish_contest, giving, one_way, year_after_betrayal }
 
 // Plays a contest in which Ardovia and Brisland swap 12s, and Brisland really gives this mark.
 fn play_swap(edit season: Season, mark: ballots.Mark) {
   season.agree(Deal { giver: :ardovia, partner: :brisland, gives: 12, gets: 12 })
-  while season.contest.next_jury() is some(jury) {
-    season.announce(match jury {
-      :ardovia => giving(jury, :brisland, 12)
-      :brisland => giving(jury, :ardovia, mark)
-      else => Ballot.new(jury)
-    })
-  }
+  finish_contest(edit season, [giving(:ardovia, :brisland, 12), giving(:brisland, :ardovia, mark)])
 }
 
 test "a betrayal goes on the record, and is remembered next year" (seed: Int) {
@@ -75,10 +69,6 @@ test "payback is neither a betrayal nor a promise kept" (seed: Int) {
   expect season.record_of(victim) is Record { kept: 0, paybacks: 1, betrayals: 0, .. }
 }
 
-fn finish_contest(edit season: Season) {
-  while season.contest.next_jury() is some(jury) { season.announce(Ballot.new(jury)) }
-}
-
 // Each country should get each of the eight turns about 50 times in 400 draws.
 fn is_fair(orders: [Order]) -> Bool {
   orders.size == 400
@@ -119,20 +109,13 @@ test "two delegations are loyal, three are shrewd and three are sly" (seed: Int)
   expect Temperament.all.map(temperament => dealt.count(other => other == temperament)) == [2, 3, 3]
 }
 
-// Plays out the contest, in which this jury gives this mark to this country.
-fn finish_giving(edit season: Season, giver: Country, receiver: Country, mark: ballots.Mark) {
-  while season.contest.next_jury() is some(jury) {
-    season.announce(if jury == giver { giving(jury, receiver, mark) } else { Ballot.new(jury) })
-  }
-}
-
 test "a loan moves the lender's name and record, and the borrower's as if there were no deal" (
   seed: Int,
 ) {
   (mark, level, kept, betrayals) = each((12, 74, 2, 0), (10, 74, 2, 0), (8, 32, 1, 1))
   var season = year_after_betrayal(seed, 3, cheat: :ardovia, victim: :brisland)
   season.agree(one_way(:loan, :brisland, :ardovia, 10))
-  finish_giving(edit season, :brisland, :ardovia, mark)
+  finish_contest(edit season, [giving(:brisland, :ardovia, mark)])
   expect season.trust.level(:ardovia, :brisland) == level
   expect season.record_of(:brisland).kept == kept
   expect season.record_of(:brisland).betrayals == betrayals

@@ -1,4 +1,5 @@
 // Swapping points in the green room.
+import ../audit
 import ../bargaining
 import ../countries { Country }
 import ../deals { Deal }
@@ -82,7 +83,7 @@ test "a rival's refusal of a known cheat fits the terminal" {
   lines = ["offer b 12 8"] + year_of_cheating("b") + ["offer b 12 8"]
   reply = play(6, 2, lines).last_reply().lines()[0]
   expect reply.contains("Not with your record.")
-  expect reply.size <= 80
+  expect audit.too_wide(reply) == []
 }
 
 test "the rivals deal again when the player is done" (seed: Int, player: Country) {
