@@ -4,12 +4,36 @@ const names: [Text; 8] = [
   "Ardovia", "Brisland", "Calmora", "Drevnia", "Elvany", "Fjorden", "Galuria", "Halveth",
 ]
 
-// One announcement. Each verdict has its heading, the partner and the points that were promised.
+// How a promise was judged.
+type Ruling = kept | payback | betrayal
+
+// What's said of one promise, under a jury's points.
+data Verdict { ruling: Ruling, partner: Text, promised: Int, given: Int }
+
+// One announcement.
 type Speech {
   jury: Text,
   points: Map<Text, Int> = Map(),
-  verdicts: List<(Text, Text, Int)> = [],
+  verdicts: List<Verdict> = [],
   took_apology: Bool,  // from the player, in that year's green room
+}
+
+// Returns none if the jury promised this partner nothing.
+fn Speech.verdict_on(self, partner: Str) -> Verdict? {
+  try @verdicts.first_where(verdict => verdict.partner == partner)
+}
+
+fn Speech.ruling_on(self, partner: Str) -> Ruling? { @verdict_on(partner)?.ruling }
+
+fn Speech.promise_to(self, partner: Str) -> Int? { @verdict_on(partner)?.promised }
+
+fn Speech.count(self, ruling: Ruling) -> Int {
+  @verdicts.count(verdict => verdict.ruling == ruling)
+}
+
+// Returns a jury's place in the speaking order, from 0.
+fn turn_of(name: Str, speeches: [Speech]) -> Int {
+  speeches.find_where(speech => speech.jury == name) else panic("{name} never spoke")
 }
 
 fn words_of(line: Str) -> List<Text> {
@@ -29,16 +53,29 @@ fn speeches_in(year: Str) -> List<Speech> {
     var speech = Speech { jury, took_apology: year.contains("{jury} now trusts you") }
     for pair in lines[2].chunks(2) { speech.points[pair[0]] = number(pair[1]) }
     speech.points[lines[3][8]] = number(lines[3][4])
-    for line in lines[4..] {
-      at = line.find("promised") else continue
-      expect speech.points.get(line[at + 1]) == number(line[at + 4])
-      speech.verdicts.push((line[..at].join(" "), line[at + 1], number(line[at + 2])))
-    }
-
+    speech.verdicts = lines[4..].filter_map(line => verdict_in(line))
     speeches.push(speech)
   }
 
   speeches
+}
+
+// Reads the words of a line such as "Kept: promised Elvany 10, gave 12."
+fn verdict_in(line: [Text]) -> Verdict? {
+  at = try line.find("promised")
+  ruling: Ruling = match line[..at].join(" ") {
+    "Kept" => :kept
+    "Broken as payback" => :payback
+    "BROKEN" => :betrayal
+    else => panic("not a verdict: {line}")
+  }
+
+  Verdict {
+    ruling,
+    partner: line[at + 1],
+    promised: number(line[at + 2]),
+    given: number(line[at + 4]),
+  }
 }
 
 // Returns the rows of the last table that has this word in its header.
@@ -70,25 +107,23 @@ fn check_speeches(speeches: [Speech], one_way: [OneWay]) {
   for turn, speech in speeches {
     expect speech.points.values().sorted() == [1, 2, 4, 6, 8, 10, 12]
     expect speech.points.keys().sorted() == names.filter(name => name != speech.jury)
-    for (heading, partner, promised) in speech.verdicts {
-      expect (heading == "Kept")
-        == (speech.points.get(partner) is some(given) and given >= promised)
+    for verdict in speech.verdicts {
+      (ruling, partner) = (verdict.ruling, verdict.partner)
+      expect speech.points.get(partner) == verdict.given
+      expect (ruling == :kept) == (verdict.given >= verdict.promised)
 
       // A loan or a favor has no other half, so its receiver isn't judged and there's no payback.
+      theirs = speech_of(partner, speeches).ruling_on(speech.jury)
       if one_way.any(deal => deal.giver == speech.jury and deal.receiver == partner) {
-        expect speech_of(partner, speeches).promise_to(speech.jury) is none
-        expect heading == "Kept" or heading == "BROKEN"
+        expect theirs is none and ruling != :payback
         continue
       }
 
       // The other half of a swap is judged too.
-      their_turn = speeches.find_where(other => other.jury == partner) else panic("no such jury")
-      (theirs, _, _) = speeches[their_turn].verdicts.first_where(
-        verdict => verdict.1 == speech.jury
-      ) else panic("{partner}'s promise wasn't judged")
-      was_cheated = their_turn < turn and theirs != "Kept"
-      if heading != "Kept" {
-        expect heading == if was_cheated { "Broken as payback" } else { "BROKEN" }
+      expect theirs is not none
+      was_cheated = turn_of(partner, speeches) < turn and theirs != :kept
+      if ruling != :kept {
+        expect ruling == if was_cheated { :payback } else { :betrayal }
       }
     }
   }
@@ -96,14 +131,12 @@ fn check_speeches(speeches: [Speech], one_way: [OneWay]) {
 
 // A rival that speaks after the player has broken a loan or a favor to it gives the player 1.
 fn check_revenge(speeches: [Speech], player: Str, one_way: [OneWay]) {
-  turn = speeches.find_where(speech => speech.jury == player) else panic("the player never spoke")
+  turn = turn_of(player, speeches)
   for later in speeches[turn + 1..] {
     deal = one_way.first_where(each => each.receiver == later.jury) else continue
     if total_of(later.jury, [speeches[turn]]) < deal.points { expect later.points.get(player) == 1 }
   }
 }
-
-fn Speech.count(self, heading: Str) -> Int { @verdicts.count(verdict => verdict.0 == heading) }
 
 fn total_of(name: Str, speeches: [Speech]) -> Int {
   speeches.sum(speech => speech.points.get(name) else 0)
@@ -131,7 +164,7 @@ fn check_running_totals(year: Str, speeches: [Speech], player: Str) {
   for turn, report in reports {
     so_far = speeches[..=turn]
     leaders = report[2..8].chunks(2).map(pair => (pair[0], number(pair[1])))
-    expect leaders.map(leader => leader.1)
+    expect leaders.map(((_, total)) => total)
       == names.map(name => total_of(name, so_far)).sorted().reversed()[..3]
     expect leaders.all(((name, total)) => total == total_of(name, so_far))
     expect report[8..].join(" ")
@@ -146,11 +179,9 @@ fn check_results(year: Str, speeches: [Speech]) {
   // The list of betrayals has just the promises that were called BROKEN, in the same order.
   var betrayals = List<Text>()
   for speech in speeches {
-    for (heading, partner, promised) in speech.verdicts {
-      if heading != "BROKEN" { continue }
-      betrayals.push(
-        "{speech.jury} promised {partner} {promised} gave {total_of(partner, [speech])}"
-      )
+    for verdict in speech.verdicts.filter(verdict => verdict.ruling == :betrayal) {
+      given = total_of(verdict.partner, [speech])
+      betrayals.push("{speech.jury} promised {verdict.partner} {verdict.promised} gave {given}")
     }
   }
 
@@ -170,13 +201,11 @@ fn season_place(name: Str, history: History) -> Int {
   place_among(crowns_of(name, history), names.map(other => crowns_of(other, history)))
 }
 
-fn verdict_count(name: Str, heading: Str, history: History) -> Int {
-  history.sum(speeches => speech_of(name, speeches).count(heading))
+fn verdict_count(name: Str, ruling: Ruling, history: History) -> Int {
+  history.sum(speeches => speech_of(name, speeches).count(ruling))
 }
 
-fn speech_of(name: Str, speeches: [Speech]) -> read Speech {
-  speeches.first_where(speech => speech.jury == name) else panic("{name} never spoke")
-}
+fn speech_of(name: Str, speeches: [Speech]) -> read Speech { speeches[turn_of(name, speeches)] }
 
 fn check_season_table(rows: [List<Text>], history: History) {
   expect rows.map(row => row[1]).sorted() == names
@@ -187,8 +216,8 @@ fn check_season_table(rows: [List<Text>], history: History) {
     expect row[2..].map(cell => number(cell)) == [
       crowns_of(name, history),
       history.count(speeches => place_after(name, speeches) == 1),
-      verdict_count(name, "Kept", history),
-      verdict_count(name, "BROKEN", history),
+      verdict_count(name, :kept, history),
+      verdict_count(name, :betrayal, history),
     ]
   }
 }
@@ -242,7 +271,7 @@ fn check_last_lines(transcript: Str, player: Str, history: History) {
   expect champions[4..].filter(word => word != "and")
     == names.filter(name => season_place(name, history) == 1)
 
-  betrayals = verdict_count(player, "BROKEN", history)
+  betrayals = verdict_count(player, :betrayal, history)
   expect farewell[..3].join(" ") == "You finish {ordinals[season_place(player, history) - 1]}"
   expect farewell[3..].join(" ")
     == if betrayals > 0 {
@@ -254,20 +283,15 @@ fn check_last_lines(transcript: Str, player: Str, history: History) {
     }
 }
 
-// Returns the heading of the verdict on a promise to this partner, or "" if none was made.
-fn Speech.heading_for(self, partner: Str) -> Text {
-  @verdicts.first_where(verdict => verdict.1 == partner).map(verdict => verdict.0) else ""
-}
-
 // Works out a rival's trust in the player in the green room after these years, by the rules in
 // NOTES.md.
 fn trust_in(player: Str, rival: Str, history: [List<Speech>], took_apology: Bool) -> Int {
   last = history.last() else return 50
   before = trust_before_last_show(player, rival, history)
   own = speech_of(player, last)
-  level = trust_after(before, own.heading_for(rival), own.count("BROKEN"))
+  level = trust_after(before, own.ruling_on(rival), own.count(:betrayal))
   if not took_apology { return level }
-  min(level + 20, trust_after(before, "Kept", own.count("BROKEN") - 1))
+  min(level + 20, trust_after(before, :kept, own.count(:betrayal) - 1))
 }
 
 fn trust_before_last_show(player: Str, rival: Str, history: [List<Speech>]) -> Int {
@@ -275,13 +299,13 @@ fn trust_before_last_show(player: Str, rival: Str, history: [List<Speech>]) -> I
   trust_in(player, rival, history[..last], speech_of(rival, history[last]).took_apology)
 }
 
-fn trust_after(before: Int, heading: Str, betrayals: Int) -> Int {
+fn trust_after(before: Int, ruling: Ruling?, betrayals: Int) -> Int {
   var level = before - 5 * betrayals
-  if heading == "BROKEN" { level -= 25 }
-  if heading == "Broken as payback" { level -= 10 }
+  if ruling == :betrayal { level -= 25 }
+  if ruling == :payback { level -= 10 }
   if betrayals == 0 {
-    if heading == "Kept" { level += 12 }
-    if heading == "" and level < 50 { level = min(level + 10, 50) }
+    if ruling == :kept { level += 12 }
+    if ruling is none and level < 50 { level = min(level + 10, 50) }
   }
 
   level.clamp(0, 100)
@@ -291,9 +315,9 @@ fn trust_after(before: Int, heading: Str, betrayals: Int) -> Int {
 // something.
 fn check_apologies(year: Str, player: Str, earlier: History) {
   apologies = lines_with(year, " now trusts you ").map(line => (line[0], number(line[4])))
-  expect Set.of(apologies.map(apology => apology.0)).size == apologies.size
+  expect Set.of(apologies.map(((rival, _)) => rival)).size == apologies.size
   for (rival, level) in apologies {
-    expect earlier.last() is some(last) and speech_of(player, last).heading_for(rival) == "BROKEN"
+    expect earlier.last() is some(last) and speech_of(player, last).ruling_on(rival) == :betrayal
     expect level == trust_in(player, rival, earlier, took_apology: true)
     expect level > trust_in(player, rival, earlier, took_apology: false)
   }
@@ -305,7 +329,7 @@ fn check_green_room(year: Str, speeches: [Speech], player: Str, earlier: History
   below_table = year.split_text("Trusts you").last() else panic("there's no green room")
   juries = speeches.map(speech => speech.jury)
   expect rows.map(row => row[0]) == juries.filter(jury => jury != player)
-  before_player = juries[..juries.find(player) else panic("the player never spoke")]
+  before_player = juries[..turn_of(player, speeches)]
   for row in rows {
     rival = row[0]
     expect row[1] == if before_player.has(rival) { "before" } else { "after" }
@@ -313,12 +337,12 @@ fn check_green_room(year: Str, speeches: [Speech], player: Str, earlier: History
     took_apology =
       speech_of(rival, speeches).took_apology and not below_table.contains("{rival} now trusts you")
     expect level == trust_in(player, rival, earlier, took_apology)
-    expect number(row[4]) == verdict_count(rival, "Kept", earlier)
-    expect number(row[5]) == verdict_count(rival, "BROKEN", earlier)
+    expect number(row[4]) == verdict_count(rival, :kept, earlier)
+    expect number(row[5]) == verdict_count(rival, :betrayal, earlier)
 
     // Whatever the amounts are, trust doesn't rise over a year in which the player betrayed anyone,
     // unless it then apologizes.
-    if earlier.last() is some(last) and speech_of(player, last).count("BROKEN") > 0 {
+    if earlier.last() is some(last) and speech_of(player, last).count(:betrayal) > 0 {
       expect took_apology or level <= trust_before_last_show(player, rival, earlier)
     }
 
@@ -329,10 +353,6 @@ fn check_green_room(year: Str, speeches: [Speech], player: Str, earlier: History
   }
 }
 
-fn Speech.promise_to(self, partner: Str) -> Int? {
-  (try @verdicts.first_where(verdict => verdict.1 == partner)).2
-}
-
 // Both sides are held to the deals that the player was shown, and to no others.
 fn check_own_deals(year: Str, speeches: [Speech], player: Str, one_way: [OneWay]) {
   for deal in one_way {
@@ -340,11 +360,12 @@ fn check_own_deals(year: Str, speeches: [Speech], player: Str, one_way: [OneWay]
   }
 
   swaps = speech_of(player, speeches).verdicts
-    .filter(verdict => { not one_way.any(deal => deal.receiver == verdict.1) })
+    .filter(verdict => not one_way.any(deal => deal.receiver == verdict.partner))
 
-  held_to = swaps.map(((_, partner, gives)) => {
+  held_to = swaps.map(verdict => {
+    partner = verdict.partner
     gets = speech_of(partner, speeches).promise_to(player) else panic("{partner} promised nothing")
-    "Deal with {partner} you give {gives} they give {gets}"
+    "Deal with {partner} you give {verdict.promised} they give {gets}"
   })
 
   expect Set.of(lines_with(year, "Deal with ").map(line => line.join(" "))) == Set.of(held_to)
@@ -352,7 +373,7 @@ fn check_own_deals(year: Str, speeches: [Speech], player: Str, one_way: [OneWay]
 
 // The tables that come before the draft show the deals of the juries still to speak, and no others.
 fn check_still_to_speak(year: Str, speeches: [Speech], player: Str) {
-  turn = speeches.find_where(speech => speech.jury == player) else panic("the player never spoke")
+  turn = turn_of(player, speeches)
   expected = speeches[turn + 1..].map(speech => {
     [speech.jury] + names.filter(name => name != player and speech.promise_to(name) is not none)
   })
@@ -370,7 +391,7 @@ fn check_still_to_speak(year: Str, speeches: [Speech], player: Str) {
   (heard, (_, table)) = (speeches_in(so_far), so_far.cut_text("Still to speak"))
   rows = (table else "").lines().map(line => words_of(line))
   for speech in speeches.filter(speech => speech.jury != player) {
-    for (_, partner, _) in speech.verdicts.filter(verdict => verdict.1 != player) {
+    for partner in speech.verdicts.map(verdict => verdict.partner).filter(name => name != player) {
       expect heard.any(other => other.jury == speech.jury and other.promise_to(partner) is not none)
         or rows.any(row => row[0] == speech.jury and row.has(partner))
     }
@@ -380,7 +401,7 @@ fn check_still_to_speak(year: Str, speeches: [Speech], player: Str) {
 // The last draft that the player saw is what was announced, and it foretold the totals and
 // verdicts.
 fn check_draft(year: Str, speeches: [Speech], player: Str, one_way: [OneWay]) {
-  turn = speeches.find_where(speech => speech.jury == player) else panic("the player never spoke")
+  turn = turn_of(player, speeches)
   (own, before) = (speeches[turn], speeches[..turn])
   rows = last_table(year, "Total then")
   expect rows[..7].map(row => number(row[0])) == [12, 10, 8, 6, 4, 2, 1]
@@ -394,11 +415,12 @@ fn check_draft(year: Str, speeches: [Speech], player: Str, one_way: [OneWay]) {
 }
 
 fn expected_note(own: Speech, theirs: Speech, before: [Speech], one_way: [OneWay]) -> Text {
-  (heading, _, gives) = own.verdicts.first_where(verdict => verdict.1 == theirs.jury) else return ""
-  effect = match heading {
-    "Kept" => "keeps"
-    "BROKEN" => "BETRAYAL: breaks"
-    else => "payback: breaks"
+  verdict = own.verdict_on(theirs.jury) else return ""
+  gives = verdict.promised
+  effect = match verdict.ruling {
+    :kept => "keeps"
+    :betrayal => "BETRAYAL: breaks"
+    :payback => "payback: breaks"
   }
 
   if one_way.first_where(deal => deal.receiver == theirs.jury) is some(deal) {
@@ -421,8 +443,8 @@ fn check_scoreboard(rows: [List<Text>], speeches: [Speech]) {
     expect number(row[2]) == total_of(row[1], speeches)
     expect row[3..] == speeches.map(speech => {
       points = speech.points.get(row[1]) else return "-"
-      verdict = speech.verdicts.first_where(each => each.1 == row[1]) else return "{points}"
-      if verdict.0 == "Kept" { "{points}+" } else { "{points}!" }
+      ruling = speech.ruling_on(row[1]) else return "{points}"
+      if ruling == :kept { "{points}+" } else { "{points}!" }
     })
   }
 }
@@ -497,17 +519,18 @@ fn debt_lines(debts: [Debt], player: Str) -> List<Text> {
 fn check_news(edit debts: List<Debt>, paragraph: Str, year: Int, player: Str, one_way: [OneWay]) {
   speech = speeches_in(paragraph)[0]
   var expected = List<Text>()
-  for (heading, partner, points) in speech.verdicts {
+  for verdict in speech.verdicts {
+    (ruling, partner, points) = (verdict.ruling, verdict.partner, verdict.promised)
     expected.push("verdict")
     loan = OneWay { kind: "loan", giver: speech.jury, receiver: partner, points }
-    if heading == "Kept" and one_way.has(loan) {
+    if ruling == :kept and one_way.has(loan) {
       debts.push(Debt { debtor: partner, lender: speech.jury, points, year })
       expected.push("    {partner} now owes {speech.jury} {points}.")
     }
 
     at = debts.find_where(debt => debt.lender == speech.jury and debt.debtor == partner)
       else continue
-    if heading == "BROKEN" {
+    if ruling == :betrayal {
       expected.push("    {partner} no longer owes {speech.jury} {debts.remove(at).points}.")
     }
   }
