@@ -1,106 +1,7 @@
 // Checks the spec's rules against a game's printed text alone, and calls nothing of the program's.
-
-const names: [Text; 8] = [
-  "Ardovia", "Brisland", "Calmora", "Drevnia", "Elvany", "Fjorden", "Galuria", "Halveth",
-]
-
-// How a promise was judged.
-type Ruling = kept | payback | betrayal
-
-// What's said of one promise, under a jury's points.
-data Verdict { ruling: Ruling, partner: Text, promised: Int, given: Int }
-
-// One announcement.
-type Speech {
-  jury: Text,
-  points: Map<Text, Int> = Map(),
-  verdicts: List<Verdict> = [],
-  took_apology: Bool,  // from the player, in that year's green room
-}
-
-// Returns none if the jury promised this partner nothing.
-fn Speech.verdict_on(self, partner: Str) -> Verdict? {
-  try @verdicts.first_where(verdict => verdict.partner == partner)
-}
-
-fn Speech.ruling_on(self, partner: Str) -> Ruling? { @verdict_on(partner)?.ruling }
-
-fn Speech.promise_to(self, partner: Str) -> Int? { @verdict_on(partner)?.promised }
-
-fn Speech.count(self, ruling: Ruling) -> Int {
-  @verdicts.count(verdict => verdict.ruling == ruling)
-}
-
-// Returns a jury's place in the speaking order, from 0.
-fn turn_of(name: Str, speeches: [Speech]) -> Int {
-  speeches.find_where(speech => speech.jury == name) else panic("{name} never spoke")
-}
-
-fn words_of(line: Str) -> List<Text> {
-  line.replace(" (you)", "").words().map(word => Text(word.trim_chars(punctuation)))
-}
-
-const punctuation = ascii_set(",.:!\"%")
-
-fn number(word: Str) -> Int { word.to_int() else panic("not a number: {word}") }
-
-fn speeches_in(year: Str) -> List<Speech> {
-  var speeches = List<Speech>()
-  for paragraph in year.split_text("\n\n") {
-    if not paragraph.contains(" jury: ") { continue }
-    lines = paragraph.lines().filter(line => not line.starts_with(">")).map(line => words_of(line))
-    jury = lines[0][2]
-    var speech = Speech { jury, took_apology: year.contains("{jury} now trusts you") }
-    for pair in lines[2].chunks(2) { speech.points[pair[0]] = number(pair[1]) }
-    speech.points[lines[3][8]] = number(lines[3][4])
-    speech.verdicts = lines[4..].filter_map(line => verdict_in(line))
-    speeches.push(speech)
-  }
-
-  speeches
-}
-
-// Reads the words of a line such as "Kept: promised Elvany 10, gave 12."
-fn verdict_in(line: [Text]) -> Verdict? {
-  at = try line.find("promised")
-  ruling: Ruling = match line[..at].join(" ") {
-    "Kept" => :kept
-    "Broken as payback" => :payback
-    "BROKEN" => :betrayal
-    else => panic("not a verdict: {line}")
-  }
-
-  Verdict {
-    ruling,
-    partner: line[at + 1],
-    promised: number(line[at + 2]),
-    given: number(line[at + 4]),
-  }
-}
-
-// Returns the rows of the last table that has this word in its header.
-fn last_table(year: Str, header: Str) -> List<List<Text>> {
-  lines = year.lines()
-  at = lines.find_last_where(line => line.contains(header)) else panic("no table has {header}")
-  lines[at + 1..].first_items(8)
-    .map(line => line.replace(" (you)", "").words().map(word => Text(word)))
-}
-
-// A loan or a favor. `kind` is one of those two words.
-data OneWay { kind: Text, giver: Text, receiver: Text, points: Int }
-
-// Returns the loans and favors that the green room listed among the player's deals.
-fn one_way_deals(year: Str, player: Str) -> List<OneWay> {
-  var found = List<OneWay>()
-  for line in year.lines().map(line => words_of(line)) {
-    [kind, direction, rival, who, "give", points] = line else continue
-    expect ["Loan", "Favor"].has(kind)
-    expect ["to you", "from they"].has("{direction} {who}")
-    (giver, receiver) = if direction == "to" { (player, rival[..]) } else { (rival[..], player) }
-    found.push_unique(OneWay { kind: kind.lower_ascii(), giver, receiver, points: number(points) })
-  }
-
-  found
+import ./transcripts {
+  OneWay, Ruling, Speech, last_table, lines_with, lists_debts, names, number, one_way_deals,
+  ordinals, speech_of, speeches_in, turn_of, words_of, years_in,
 }
 
 fn check_speeches(speeches: [Speech], one_way: [OneWay]) {
@@ -151,13 +52,6 @@ fn place_after(name: Str, speeches: [Speech]) -> Int {
   place_among(total_of(name, speeches), names.map(other => total_of(other, speeches)))
 }
 
-const ordinals: [Text; 8] = ["1st", "2nd", "3rd", "4th", "5th", "6th", "7th", "8th"]
-
-// Returns the words of each line that has this text in it.
-fn lines_with(text: Str, part: Str) -> List<List<Text>> {
-  text.lines().filter(line => line.contains(part)).map(line => words_of(line))
-}
-
 fn check_running_totals(year: Str, speeches: [Speech], player: Str) {
   reports = lines_with(year, "On top:")
   expect reports.size == 8
@@ -204,8 +98,6 @@ fn season_place(name: Str, history: History) -> Int {
 fn verdict_count(name: Str, ruling: Ruling, history: History) -> Int {
   history.sum(speeches => speech_of(name, speeches).count(ruling))
 }
-
-fn speech_of(name: Str, speeches: [Speech]) -> read Speech { speeches[turn_of(name, speeches)] }
 
 fn check_season_table(rows: [List<Text>], history: History) {
   expect rows.map(row => row[1]).sorted() == names
@@ -482,8 +374,6 @@ fn check_due(edit debts: List<Debt>, year: Str, one_way: [OneWay], is_last_year:
   }
 }
 
-fn lists_debts(paragraph: Str) -> Bool { paragraph.contains(", from year ") }
-
 // Follows the debts through a year, and checks each place where they should or shouldn't be listed.
 fn check_debts(edit debts: List<Debt>, year: Str, player: Str, one_way: [OneWay]) {
   var previous = "", listed = List<Text>()
@@ -552,14 +442,11 @@ pub fn too_wide(text: Str) -> List<Text> {
 pub fn check(transcript: Str, player: Str, year_count: Int) {
   expect too_wide(transcript) == []
 
-  years = transcript.split_text("=== Year")
-    .list()
-    .chunks_by(year => words_of(year)[0])
-    .map(parts => parts.join(""))
-  expect years.size == 1 + year_count
+  years = years_in(transcript)
+  expect years.size == year_count
   var history: History = []
   var debts = List<Debt>()
-  for year in years[1..] {
+  for year in years {
     speeches = speeches_in(year)
     expect speeches.map(speech => speech.jury) == last_table(year, "Buzz").map(row => row[1])
     expect last_table(year, "Buzz").map(row => row[0]) == ordinals
