@@ -4,6 +4,146 @@ import ./transcripts {
   ordinals, speech_of, speeches_in, turn_of, words_of, years_in,
 }
 
+// The announcements of each year so far.
+type History = List<List<Speech>>
+
+// Audits the text of a season that was played to its end.
+pub fn check(transcript: Str, player: Str, year_count: Int) {
+  expect too_wide(transcript) == []
+
+  years = years_in(transcript)
+  expect years.size == year_count
+  var history: History = []
+  var debts = List<Debt>()
+  for year in years {
+    speeches = speeches_in(year)
+    expect speeches.map(speech => speech.jury) == last_table(year, "Buzz").map(row => row[1])
+    expect last_table(year, "Buzz").map(row => row[0]) == ordinals
+    expect lines_with(year, " jury: ").map(line => line[0]) == ordinals
+    expect words_of(year)[..3].join(" ") == "{history.size + 1} of {year_count}"
+    expect lines_with(year, " wins year ").all(line => number(line[3]) == history.size + 1)
+
+    one_way = one_way_deals(year, player)
+    check_green_room(year, speeches, player, history)
+    check_apologies(year, player, history)
+    check_own_deals(year, speeches, player, one_way)
+    check_speeches(speeches, one_way)
+    check_revenge(speeches, player, one_way)
+    check_running_totals(year, speeches, player)
+    check_still_to_speak(year, speeches, player)
+    check_draft(year, speeches, player, one_way)
+    check_scoreboard(last_table(year, "Scoreboard"), speeches)
+    check_results(year, speeches)
+    check_gossip(year, one_way)
+    check_due(edit debts, year, one_way, is_last_year: history.size + 1 == year_count)
+    check_debts(edit debts, year, player, one_way)
+
+    history.push(speeches)
+    check_season_table(last_table(year, "Crowns"), history)
+    check_blocs(year.split_text("Promises kept").last() else panic("no results"), history)
+  }
+
+  expect debts.is_empty()
+  check_last_lines(transcript, player, history)
+}
+
+// Returns the lines that wouldn't fit an 80-column terminal.
+pub fn too_wide(text: Str) -> List<Text> {
+  text.lines().filter(line => line.char_count() > 80).map(line => Text(line))
+}
+
+// ---- The green room
+
+// `earlier` has the years before this one.
+fn check_green_room(year: Str, speeches: [Speech], player: Str, earlier: History) {
+  rows = last_table(year, "Trusts you")[..7]
+  below_table = year.split_text("Trusts you").last() else panic("there's no green room")
+  juries = speeches.map(speech => speech.jury)
+  expect rows.map(row => row[0]) == juries.filter(jury => jury != player)
+  before_player = juries[..turn_of(player, speeches)]
+  for row in rows {
+    rival = row[0]
+    expect row[1] == if before_player.has(rival) { "before" } else { "after" }
+    level = number(row[3].trim_suffix("%"))
+    took_apology =
+      speech_of(rival, speeches).took_apology and not below_table.contains("{rival} now trusts you")
+    expect level == trust_in(player, rival, earlier, took_apology)
+    expect number(row[4]) == verdict_count(rival, :kept, earlier)
+    expect number(row[5]) == verdict_count(rival, :betrayal, earlier)
+
+    // Whatever the amounts are, trust doesn't rise over a year in which the player betrayed anyone,
+    // unless it then apologizes.
+    if earlier.last() is some(last) and speech_of(player, last).count(:betrayal) > 0 {
+      expect took_apology or level <= trust_before_last_show(player, rival, earlier)
+    }
+
+    // Those who were seen together do have a deal.
+    for partner in row[6..] {
+      expect partner != player and speech_of(rival, speeches).promise_to(partner) is not none
+    }
+  }
+}
+
+// Each apology is to a different victim of the year before, gives the right figure, and gains
+// something.
+fn check_apologies(year: Str, player: Str, earlier: History) {
+  apologies = lines_with(year, " now trusts you ").map(line => (line[0], number(line[4])))
+  expect Set.of(apologies.map(((rival, _)) => rival)).size == apologies.size
+  for (rival, level) in apologies {
+    expect earlier.last() is some(last) and speech_of(player, last).ruling_on(rival) == :betrayal
+    expect level == trust_in(player, rival, earlier, took_apology: true)
+    expect level > trust_in(player, rival, earlier, took_apology: false)
+  }
+}
+
+// Works out a rival's trust in the player in the green room after these years, by the rules in
+// NOTES.md.
+fn trust_in(player: Str, rival: Str, history: [List<Speech>], took_apology: Bool) -> Int {
+  last = history.last() else return 50
+  before = trust_before_last_show(player, rival, history)
+  own = speech_of(player, last)
+  level = trust_after(before, own.ruling_on(rival), own.count(:betrayal))
+  if not took_apology { return level }
+  min(level + 20, trust_after(before, :kept, own.count(:betrayal) - 1))
+}
+
+fn trust_before_last_show(player: Str, rival: Str, history: [List<Speech>]) -> Int {
+  last = history.size - 1
+  trust_in(player, rival, history[..last], speech_of(rival, history[last]).took_apology)
+}
+
+fn trust_after(before: Int, ruling: Ruling?, betrayals: Int) -> Int {
+  var level = before - 5 * betrayals
+  if ruling == :betrayal { level -= 25 }
+  if ruling == :payback { level -= 10 }
+  if betrayals == 0 {
+    if ruling == :kept { level += 12 }
+    if ruling is none and level < 50 { level = min(level + 10, 50) }
+  }
+
+  level.clamp(0, 100)
+}
+
+// Both sides are held to the deals that the player was shown, and to no others.
+fn check_own_deals(year: Str, speeches: [Speech], player: Str, one_way: [OneWay]) {
+  for deal in one_way {
+    expect speech_of(deal.giver, speeches).promise_to(deal.receiver) == deal.points
+  }
+
+  swaps = speech_of(player, speeches).verdicts
+    .filter(verdict => not one_way.any(deal => deal.receiver == verdict.partner))
+
+  held_to = swaps.map(verdict => {
+    partner = verdict.partner
+    gets = speech_of(partner, speeches).promise_to(player) else panic("{partner} promised nothing")
+    "Deal with {partner} you give {verdict.promised} they give {gets}"
+  })
+
+  expect Set.of(lines_with(year, "Deal with ").map(line => line.join(" "))) == Set.of(held_to)
+}
+
+// ---- The show
+
 fn check_speeches(speeches: [Speech], one_way: [OneWay]) {
   for turn, speech in speeches {
     expect speech.points.values().sorted() == [1, 2, 4, 6, 8, 10, 12]
@@ -39,19 +179,6 @@ fn check_revenge(speeches: [Speech], player: Str, one_way: [OneWay]) {
   }
 }
 
-fn total_of(name: Str, speeches: [Speech]) -> Int {
-  speeches.sum(speech => speech.points.get(name) else 0)
-}
-
-// Countries that are level share the higher place.
-fn place_among(score: Int, scores: [Int]) -> Int {
-  1 + (scores.sorted().reversed().find(score) else panic("nobody scored {score}"))
-}
-
-fn place_after(name: Str, speeches: [Speech]) -> Int {
-  place_among(total_of(name, speeches), names.map(other => total_of(other, speeches)))
-}
-
 fn check_running_totals(year: Str, speeches: [Speech], player: Str) {
   reports = lines_with(year, "On top:")
   expect reports.size == 8
@@ -64,203 +191,6 @@ fn check_running_totals(year: Str, speeches: [Speech], player: Str) {
     expect report[8..].join(" ")
       == "You are {ordinals[place_after(player, so_far) - 1]} on {total_of(player, so_far)}"
   }
-}
-
-fn check_results(year: Str, speeches: [Speech]) {
-  expect lines_with(year, " wins year ").map(line => line[0])
-    == names.filter(name => place_after(name, speeches) == 1)
-
-  // The list of betrayals has just the promises that were called BROKEN, in the same order.
-  var betrayals = List<Text>()
-  for speech in speeches {
-    for verdict in speech.verdicts.filter(verdict => verdict.ruling == :betrayal) {
-      given = total_of(verdict.partner, [speech])
-      betrayals.push("{speech.jury} promised {verdict.partner} {verdict.promised} gave {given}")
-    }
-  }
-
-  listed = lines_with(year, " promised ").filter(line => names.has(line[0]))
-  expect listed.map(line => line.join(" ")) == betrayals
-  expect year.contains("No betrayals this year") == betrayals.is_empty()
-}
-
-// The announcements of each year so far.
-type History = List<List<Speech>>
-
-fn crowns_of(name: Str, history: History) -> Int {
-  history.sum(speeches => [10, 7, 5, 4, 3, 2, 1, 0][place_after(name, speeches) - 1])
-}
-
-fn season_place(name: Str, history: History) -> Int {
-  place_among(crowns_of(name, history), names.map(other => crowns_of(other, history)))
-}
-
-fn verdict_count(name: Str, ruling: Ruling, history: History) -> Int {
-  history.sum(speeches => speech_of(name, speeches).count(ruling))
-}
-
-fn check_season_table(rows: [List<Text>], history: History) {
-  expect rows.map(row => row[1]).sorted() == names
-  expect rows.map(row => -number(row[2])).is_sorted()
-  for row in rows {
-    name = row[1]
-    expect row[0] == ordinals[season_place(name, history) - 1]
-    expect row[2..].map(cell => number(cell)) == [
-      crowns_of(name, history),
-      history.count(speeches => place_after(name, speeches) == 1),
-      verdict_count(name, :kept, history),
-      verdict_count(name, :betrayal, history),
-    ]
-  }
-}
-
-fn check_blocs(report: Str, history: History) {
-  expect report.contains("too early") == (history.size == 1)
-  if history.size == 1 { return }
-
-  recent = history.last_items(3)
-  expect report.contains("over the last {recent.size} years")
-
-  // Each member of a bloc, with all that its bloc's members gave one another.
-  var placed = Map<Text, Int>()
-  for line in lines_with(report.replace(",\n", ","), "points a vote") {
-    members = line.filter(word => names.has(word))
-    expect members.size >= 2 and not members.any(member => placed.has(member))
-    expect line[0] == ["Duet", "Trio", "Chorus"][min(members.size - 2, 2)]
-    for one in members {
-      expect members.all(other => other == one or are_allies(one, other, recent))
-    }
-
-    traded = members.sum(jury => members.sum(receiver => points_over(recent, jury, receiver)))
-    votes = members.size * (members.size - 1) * recent.size
-    expect line.has((F64(traded) / F64(votes)).to_fixed(1))
-    for member in members { placed[member] = traded }
-  }
-
-  // Of any two allies, one is in a bloc that's at least as strong as the two of them would be.
-  for one in names {
-    for other in names.filter(name => are_allies(one, name, recent)) {
-      traded = points_over(recent, one, other) + points_over(recent, other, one)
-      expect [one, other].any(ally => placed.get(ally) is some(strength) and strength >= traded)
-    }
-  }
-
-  expect report.contains("No voting bloc") == placed.is_empty()
-}
-
-fn points_over(years: [List<Speech>], jury: Str, receiver: Str) -> Int {
-  years.sum(speeches => speech_of(jury, speeches).points.get(receiver) else 0)
-}
-
-fn are_allies(one: Str, other: Str, recent: [List<Speech>]) -> Bool {
-  points_over(recent, one, other) >= 8 * recent.size
-    and points_over(recent, other, one) >= 8 * recent.size
-}
-
-fn check_last_lines(transcript: Str, player: Str, history: History) {
-  [champions] = lines_with(transcript, "The season goes to ") else panic("it should be said once")
-  [farewell] = lines_with(transcript, "You finish ") else panic("it should be said once")
-  expect champions[4..].filter(word => word != "and")
-    == names.filter(name => season_place(name, history) == 1)
-
-  betrayals = verdict_count(player, :betrayal, history)
-  expect farewell[..3].join(" ") == "You finish {ordinals[season_place(player, history) - 1]}"
-  expect farewell[3..].join(" ")
-    == if betrayals > 0 {
-      "with {betrayals} {if betrayals == 1 { "betrayal" } else { "betrayals" }} to your name"
-    } else if history.any(speeches => not speech_of(player, speeches).verdicts.is_empty()) {
-      "with clean hands"
-    } else {
-      "and nobody ever had your word to test"
-    }
-}
-
-// Works out a rival's trust in the player in the green room after these years, by the rules in
-// NOTES.md.
-fn trust_in(player: Str, rival: Str, history: [List<Speech>], took_apology: Bool) -> Int {
-  last = history.last() else return 50
-  before = trust_before_last_show(player, rival, history)
-  own = speech_of(player, last)
-  level = trust_after(before, own.ruling_on(rival), own.count(:betrayal))
-  if not took_apology { return level }
-  min(level + 20, trust_after(before, :kept, own.count(:betrayal) - 1))
-}
-
-fn trust_before_last_show(player: Str, rival: Str, history: [List<Speech>]) -> Int {
-  last = history.size - 1
-  trust_in(player, rival, history[..last], speech_of(rival, history[last]).took_apology)
-}
-
-fn trust_after(before: Int, ruling: Ruling?, betrayals: Int) -> Int {
-  var level = before - 5 * betrayals
-  if ruling == :betrayal { level -= 25 }
-  if ruling == :payback { level -= 10 }
-  if betrayals == 0 {
-    if ruling == :kept { level += 12 }
-    if ruling is none and level < 50 { level = min(level + 10, 50) }
-  }
-
-  level.clamp(0, 100)
-}
-
-// Each apology is to a different victim of the year before, gives the right figure, and gains
-// something.
-fn check_apologies(year: Str, player: Str, earlier: History) {
-  apologies = lines_with(year, " now trusts you ").map(line => (line[0], number(line[4])))
-  expect Set.of(apologies.map(((rival, _)) => rival)).size == apologies.size
-  for (rival, level) in apologies {
-    expect earlier.last() is some(last) and speech_of(player, last).ruling_on(rival) == :betrayal
-    expect level == trust_in(player, rival, earlier, took_apology: true)
-    expect level > trust_in(player, rival, earlier, took_apology: false)
-  }
-}
-
-// `earlier` has the years before this one.
-fn check_green_room(year: Str, speeches: [Speech], player: Str, earlier: History) {
-  rows = last_table(year, "Trusts you")[..7]
-  below_table = year.split_text("Trusts you").last() else panic("there's no green room")
-  juries = speeches.map(speech => speech.jury)
-  expect rows.map(row => row[0]) == juries.filter(jury => jury != player)
-  before_player = juries[..turn_of(player, speeches)]
-  for row in rows {
-    rival = row[0]
-    expect row[1] == if before_player.has(rival) { "before" } else { "after" }
-    level = number(row[3].trim_suffix("%"))
-    took_apology =
-      speech_of(rival, speeches).took_apology and not below_table.contains("{rival} now trusts you")
-    expect level == trust_in(player, rival, earlier, took_apology)
-    expect number(row[4]) == verdict_count(rival, :kept, earlier)
-    expect number(row[5]) == verdict_count(rival, :betrayal, earlier)
-
-    // Whatever the amounts are, trust doesn't rise over a year in which the player betrayed anyone,
-    // unless it then apologizes.
-    if earlier.last() is some(last) and speech_of(player, last).count(:betrayal) > 0 {
-      expect took_apology or level <= trust_before_last_show(player, rival, earlier)
-    }
-
-    // Those who were seen together do have a deal.
-    for partner in row[6..] {
-      expect partner != player and speech_of(rival, speeches).promise_to(partner) is not none
-    }
-  }
-}
-
-// Both sides are held to the deals that the player was shown, and to no others.
-fn check_own_deals(year: Str, speeches: [Speech], player: Str, one_way: [OneWay]) {
-  for deal in one_way {
-    expect speech_of(deal.giver, speeches).promise_to(deal.receiver) == deal.points
-  }
-
-  swaps = speech_of(player, speeches).verdicts
-    .filter(verdict => not one_way.any(deal => deal.receiver == verdict.partner))
-
-  held_to = swaps.map(verdict => {
-    partner = verdict.partner
-    gets = speech_of(partner, speeches).promise_to(player) else panic("{partner} promised nothing")
-    "Deal with {partner} you give {verdict.promised} they give {gets}"
-  })
-
-  expect Set.of(lines_with(year, "Deal with ").map(line => line.join(" "))) == Set.of(held_to)
 }
 
 // The tables that come before the draft show the deals of the juries still to speak, and no others.
@@ -327,6 +257,8 @@ fn expected_note(own: Speech, theirs: Speech, before: [Speech], one_way: [OneWay
   }
 }
 
+// ---- The results of a contest
+
 fn check_scoreboard(rows: [List<Text>], speeches: [Speech]) {
   expect rows.map(row => -number(row[2])).is_sorted()
   expect rows.map(row => row[1]).sorted() == names
@@ -339,6 +271,24 @@ fn check_scoreboard(rows: [List<Text>], speeches: [Speech]) {
       if ruling == :kept { "{points}+" } else { "{points}!" }
     })
   }
+}
+
+fn check_results(year: Str, speeches: [Speech]) {
+  expect lines_with(year, " wins year ").map(line => line[0])
+    == names.filter(name => place_after(name, speeches) == 1)
+
+  // The list of betrayals has just the promises that were called BROKEN, in the same order.
+  var betrayals = List<Text>()
+  for speech in speeches {
+    for verdict in speech.verdicts.filter(verdict => verdict.ruling == :betrayal) {
+      given = total_of(verdict.partner, [speech])
+      betrayals.push("{speech.jury} promised {verdict.partner} {verdict.promised} gave {given}")
+    }
+  }
+
+  listed = lines_with(year, " promised ").filter(line => names.has(line[0]))
+  expect listed.map(line => line.join(" ")) == betrayals
+  expect year.contains("No betrayals this year") == betrayals.is_empty()
 }
 
 // The press says which betrayals were of a loan or a favor.
@@ -354,6 +304,21 @@ fn check_gossip(year: Str, one_way: [OneWay]) {
     }
   }
 }
+
+fn total_of(name: Str, speeches: [Speech]) -> Int {
+  speeches.sum(speech => speech.points.get(name) else 0)
+}
+
+// Countries that are level share the higher place.
+fn place_among(score: Int, scores: [Int]) -> Int {
+  1 + (scores.sorted().reversed().find(score) else panic("nobody scored {score}"))
+}
+
+fn place_after(name: Str, speeches: [Speech]) -> Int {
+  place_among(total_of(name, speeches), names.map(other => total_of(other, speeches)))
+}
+
+// ---- The books of favors
 
 // A favor that hasn't fallen due.
 data Debt { debtor: Text, lender: Text, points: Int, year: Int }
@@ -433,46 +398,92 @@ fn check_news(edit debts: List<Debt>, paragraph: Str, year: Int, player: Str, on
   }) == expected.map(line => line.replace(player, "{player} (you)"))
 }
 
-// Returns the lines that wouldn't fit an 80-column terminal.
-pub fn too_wide(text: Str) -> List<Text> {
-  text.lines().filter(line => line.char_count() > 80).map(line => Text(line))
+// ---- The season
+
+fn check_season_table(rows: [List<Text>], history: History) {
+  expect rows.map(row => row[1]).sorted() == names
+  expect rows.map(row => -number(row[2])).is_sorted()
+  for row in rows {
+    name = row[1]
+    expect row[0] == ordinals[season_place(name, history) - 1]
+    expect row[2..].map(cell => number(cell)) == [
+      crowns_of(name, history),
+      history.count(speeches => place_after(name, speeches) == 1),
+      verdict_count(name, :kept, history),
+      verdict_count(name, :betrayal, history),
+    ]
+  }
 }
 
-// Audits the text of a season that was played to its end.
-pub fn check(transcript: Str, player: Str, year_count: Int) {
-  expect too_wide(transcript) == []
+fn crowns_of(name: Str, history: History) -> Int {
+  history.sum(speeches => [10, 7, 5, 4, 3, 2, 1, 0][place_after(name, speeches) - 1])
+}
 
-  years = years_in(transcript)
-  expect years.size == year_count
-  var history: History = []
-  var debts = List<Debt>()
-  for year in years {
-    speeches = speeches_in(year)
-    expect speeches.map(speech => speech.jury) == last_table(year, "Buzz").map(row => row[1])
-    expect last_table(year, "Buzz").map(row => row[0]) == ordinals
-    expect lines_with(year, " jury: ").map(line => line[0]) == ordinals
-    expect words_of(year)[..3].join(" ") == "{history.size + 1} of {year_count}"
-    expect lines_with(year, " wins year ").all(line => number(line[3]) == history.size + 1)
-    one_way = one_way_deals(year, player)
-    check_speeches(speeches, one_way)
-    check_revenge(speeches, player, one_way)
-    check_scoreboard(last_table(year, "Scoreboard"), speeches)
-    check_running_totals(year, speeches, player)
-    check_results(year, speeches)
-    check_green_room(year, speeches, player, history)
-    check_apologies(year, player, history)
-    check_own_deals(year, speeches, player, one_way)
-    check_still_to_speak(year, speeches, player)
-    check_draft(year, speeches, player, one_way)
-    check_gossip(year, one_way)
-    check_due(edit debts, year, one_way, is_last_year: history.size + 1 == year_count)
-    check_debts(edit debts, year, player, one_way)
+fn season_place(name: Str, history: History) -> Int {
+  place_among(crowns_of(name, history), names.map(other => crowns_of(other, history)))
+}
 
-    history.push(speeches)
-    check_season_table(last_table(year, "Crowns"), history)
-    check_blocs(year.split_text("Promises kept").last() else panic("no results"), history)
+fn verdict_count(name: Str, ruling: Ruling, history: History) -> Int {
+  history.sum(speeches => speech_of(name, speeches).count(ruling))
+}
+
+fn check_blocs(report: Str, history: History) {
+  expect report.contains("too early") == (history.size == 1)
+  if history.size == 1 { return }
+
+  recent = history.last_items(3)
+  expect report.contains("over the last {recent.size} years")
+
+  // Each member of a bloc, with all that its bloc's members gave one another.
+  var placed = Map<Text, Int>()
+  for line in lines_with(report.replace(",\n", ","), "points a vote") {
+    members = line.filter(word => names.has(word))
+    expect members.size >= 2 and not members.any(member => placed.has(member))
+    expect line[0] == ["Duet", "Trio", "Chorus"][min(members.size - 2, 2)]
+    for one in members {
+      expect members.all(other => other == one or are_allies(one, other, recent))
+    }
+
+    traded = members.sum(jury => members.sum(receiver => points_over(recent, jury, receiver)))
+    votes = members.size * (members.size - 1) * recent.size
+    expect line.has((F64(traded) / F64(votes)).to_fixed(1))
+    for member in members { placed[member] = traded }
   }
 
-  expect debts.is_empty()
-  check_last_lines(transcript, player, history)
+  // Of any two allies, one is in a bloc that's at least as strong as the two of them would be.
+  for one in names {
+    for other in names.filter(name => are_allies(one, name, recent)) {
+      traded = points_over(recent, one, other) + points_over(recent, other, one)
+      expect [one, other].any(ally => placed.get(ally) is some(strength) and strength >= traded)
+    }
+  }
+
+  expect report.contains("No voting bloc") == placed.is_empty()
+}
+
+fn points_over(years: [List<Speech>], jury: Str, receiver: Str) -> Int {
+  years.sum(speeches => speech_of(jury, speeches).points.get(receiver) else 0)
+}
+
+fn are_allies(one: Str, other: Str, recent: [List<Speech>]) -> Bool {
+  points_over(recent, one, other) >= 8 * recent.size
+    and points_over(recent, other, one) >= 8 * recent.size
+}
+
+fn check_last_lines(transcript: Str, player: Str, history: History) {
+  [champions] = lines_with(transcript, "The season goes to ") else panic("it should be said once")
+  [farewell] = lines_with(transcript, "You finish ") else panic("it should be said once")
+  expect champions[4..].filter(word => word != "and")
+    == names.filter(name => season_place(name, history) == 1)
+
+  betrayals = verdict_count(player, :betrayal, history)
+  expect farewell[..3].join(" ") == "You finish {ordinals[season_place(player, history) - 1]}"
+  expect farewell[3..].join(" ")
+    == if betrayals > 0 {
+      "with {betrayals} {if betrayals == 1 { "betrayal" } else { "betrayals" }} to your name"
+    } else if history.any(speeches => not speech_of(player, speeches).verdicts.is_empty()) {
+      "with clean hands"
+    } else {
+      "and nobody ever had your word to test"
+    }
 }
