@@ -195,8 +195,9 @@ pub spec fn Contest.has_loans_only_with(self, country: Country) -> Bool {
   }
 }
 
-// Says that a ballot before this turn gave the victim less than the cheat's loan or favor to it.
-pub spec fn Contest.has_defaulted_before(self, turn: Int, cheat: Country, victim: Country) -> Bool {
+// Says that the victim, speaking at this turn, has cause for revenge on the cheat. That's when an
+// earlier ballot gave it less than the cheat's loan or favor to it.
+pub spec fn Contest.calls_for_revenge(self, turn: Int, cheat: Country, victim: Country) -> Bool {
   @promise_to(cheat, victim) is some(deal) and deal.kind != :swap and any at, ballot in @ballots {
     at < turn and ballot.jury == cheat and ballot.points_for(victim) < deal.gives
   }

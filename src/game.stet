@@ -30,9 +30,9 @@ pub type Game {
   // Rivals have no loans or favors among themselves.
   claim @season.contest.has_loans_only_with(@player)
   claim every favor in @season.favors { favor.debtor == @player or favor.lender == @player }
-  // A rival that speaks after the player has broken a loan or a favor to it gives the player 1.
+  // A rival that speaks after the player has broken a loan or a favor to it takes revenge, with 1.
   claim every turn, ballot in @season.contest.ballots {
-    if @season.contest.has_defaulted_before(turn, @player, ballot.jury) {
+    if @season.contest.calls_for_revenge(turn, @player, ballot.jury) {
       ballot.points_for(@player) == 1
     }
   }
@@ -356,7 +356,7 @@ fn Game.call_next_jury(edit self) -> Text {
 }
 
 fn Game.announce(edit self, ballot: Ballot) -> Text {
-  proved require if @season.contest.has_defaulted_before(
+  proved require if @season.contest.calls_for_revenge(
     @season.contest.ballots.size, @player, ballot.jury,
   ) {
     ballot.points_for(@player) == 1

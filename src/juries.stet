@@ -1,6 +1,8 @@
 // How a computer delegation fills in its ballot. It puts a value on each point that each country
 // might get and on each promise that it might keep, and announces the ballot that's worth the most.
-import ./ballots { Ballot, Points, scale }
+// Revenge is the one thing that it doesn't weigh. A country that has broken a loan or a favor to it
+// gets 1 point, and only the other marks go by value.
+import ./ballots { Ballot, Mark, scale }
 import ./contests { Contest }
 import ./countries { Country, country_count }
 import ./deals { Deal, Outcome }
@@ -16,30 +18,40 @@ const years_remembered = 3
 // What a jury would pay for each point that's still to come to it.
 const value_per_point_owed = 25
 
+// What a kept promise is worth in the player's first draft. A ballot keeps three at most, and any
+// three of these outweigh any two, so the draft keeps as many as it can. The gap between them
+// decides which. Taste is worth a few thousand for a whole ballot, so it only breaks ties.
+const draft_value_of_promise = 1_000_000
+const draft_value_of_promise_to_cheat = 900_000
+
 pub fn rival_ballot(season: Season, jury: Country) -> Ballot {
   claim result.jury == jury
   claim every player: Country {
     if season.contest.has_loans_only_with(player)
-        and season.contest.has_defaulted_before(season.contest.ballots.size, player, jury) {
+        and season.contest.calls_for_revenge(season.contest.ballots.size, player, jury) {
       result.points_for(player) == 1
     }
   }
 
-  best_ballot(
+  values = values_for(
     jury,
     season.contest.promises_of(jury),
     singer => fondness(season, jury, singer) - threat(season, jury, singer),
     deal => value_of_keeping(season, deal),
-    snubbed: defaulter(season.contest, jury),
   )
+
+  match revenge_target(season.contest, jury) {
+    some(target) => revenge_ballot(jury, target, values)
+    none => best_ballot(jury, values)
+  }
 }
 
 // Returns the country that has broken a loan or a favor to this rival. Only the player can have, so
 // there's one at most.
-fn defaulter(contest: Contest, jury: Country) -> Country? {
+fn revenge_target(contest: Contest, jury: Country) -> Country? {
   claim every player: Country {
     if contest.has_loans_only_with(player)
-        and contest.has_defaulted_before(contest.ballots.size, player, jury) {
+        and contest.calls_for_revenge(contest.ballots.size, player, jury) {
       result == player
     }
   }
@@ -52,14 +64,20 @@ fn defaulter(contest: Contest, jury: Country) -> Country? {
 }
 
 // Returns the player's first draft. It keeps as many promises as it can, favoring partners who
-// haven't cheated, and otherwise follows the jury's taste.
+// haven't cheated, and otherwise follows the jury's taste. It takes no revenge.
 pub fn suggested_ballot(season: Season, jury: Country) -> Ballot {
-  best_ballot(
+  values = values_for(
     jury,
     season.contest.promises_of(jury),
     singer => season.lineup.liking(jury, singer),
-    deal => if partners_half(season, deal).is_broken { 900_000 } else { 1_000_000 },
+    deal => if partners_half(season, deal).is_broken {
+      draft_value_of_promise_to_cheat
+    } else {
+      draft_value_of_promise
+    },
   )
+
+  best_ballot(jury, values)
 }
 
 // Guesses a country's final total from the live scoreboard, and its buzz for the juries to come.
@@ -98,53 +116,65 @@ fn value_of_keeping(season: Season, deal: Deal) -> Int {
   }
 }
 
-// What it's worth to a jury to give each country the mark at each place in the scale.
-type Values = [[Int; 7]; country_count]
+// What it's worth to a jury to give each country each mark. It's indexed by the country, and then
+// by the mark's points.
+type Values = [[Int; 13]; country_count]
 
-// Returns the ballot that's worth the most, of those that give any snubbed country 1 point.
-fn best_ballot(
+fn values_for(
   jury: Country,
   deals: [Deal],
   per_point: fn(Country) -> Int,
   for_keeping: fn(Deal) -> Int,
-  snubbed: Country? = none,
-) -> Ballot {
-  var values: Values = [[0; 7]; country_count]
+) -> Values {
+  var values: Values = [[0; 13]; country_count]
   for singer in jury.others() {
     value = per_point(singer)
-    for place, mark in scale { values[Int(singer)][place] = value * mark }
+    for mark in scale { values[Int(singer)][mark] = value * mark }
   }
 
   for deal in deals {
     value = for_keeping(deal)
-    for place, mark in scale {
-      if mark >= deal.gives { values[Int(deal.partner)][place] += value }
+    for mark in scale {
+      if mark >= deal.gives { values[Int(deal.partner)][mark] += value }
     }
   }
 
-  var ballot = Ballot.new(jury)
-  if snubbed is some(country) { ballot.award(country, 1) }
-  best_from(ballot, 0, values, snubbed).0
+  values
 }
 
-// Tries every way to give the marks from this place down, of which there are at most 5,040, and
-// leaves any snubbed country with the 1 that it has. Returns the best, and what those marks are
-// worth.
-fn best_from(ballot: Ballot, place: Int, values: Values, snubbed: Country?) -> (Ballot, Int) {
+fn best_ballot(jury: Country, values: Values) -> Ballot {
+  best_sharing(Ballot.new(jury), scale, values).0
+}
+
+// Gives the target 1 point, and shares out the six higher marks by value.
+fn revenge_ballot(jury: Country, target: Country, values: Values) -> Ballot {
+  var ballot = Ballot.new(jury)
+  ballot.award(target, 1)
+  best_sharing(ballot, scale[..6], values).0
+}
+
+// Tries every way to share these marks among the countries that hold them, of which there are at
+// most 5,040. Returns the best ballot, and what those marks are worth in it.
+fn best_sharing(ballot: Ballot, marks: [Mark], values: Values) -> (Ballot, Int) {
+  require not marks.is_empty()
   claim result.0.jury == ballot.jury
-  claim if snubbed is some(country) and ballot.points_for(country) == 1 {
-    result.0.points_for(country) == 1
+
+  // Every other mark stays where it is.
+  claim every country: Country {
+    had = ballot.points_for(country)
+    marks.any(mark => mark == had) or result.0.points_for(country) == had
   }
 
-  mark = scale.get(place) else return (ballot, 0)
+  mark = marks[0]
+  if marks.size == 1 { return (ballot, values[Int(ballot.receiver_of(mark))][mark]) }
+
   var best: (Ballot, Int)? = none
   for singer in Country.all {
-    if not 0 < ballot.points_for(singer) <= mark { continue }
-    if singer == snubbed and mark > 1 { continue }
+    if not marks.any(held => held == ballot.points_for(singer)) { continue }
     var tried = ballot
     tried.award(singer, mark)
-    (finished, rest) = best_from(tried, place + 1, values, snubbed)
-    value = values[Int(singer)][place] + rest
+    (finished, rest) = best_sharing(tried, marks[1..], values)
+    value = values[Int(singer)][mark] + rest
     if best is some((_, to_beat)) and value <= to_beat { continue }
     best = (finished, value)
   }

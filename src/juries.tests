@@ -115,7 +115,7 @@ test "a jury would pay to keep its word, unless it was cheated" (seed: Int) {
 }
 
 test "with no deals, the marks follow the jury's wishes" (jury: Country, wishes: [i8; 8]) {
-  ballot = best_ballot(jury, [], singer => wishes[Int(singer)], _ => 0)
+  ballot = best_ballot(jury, values_for(jury, [], singer => wishes[Int(singer)], _ => 0))
   expect ballot.ranking().map(singer => wishes[Int(singer)]).reversed().is_sorted()
 }
 
@@ -123,9 +123,9 @@ test "a promise is kept when it's worth more than the points that it moves" {
   // Lifting Halveth from 1 point to 8 moves 7 points away from songs that are liked 10 more.
   deal = Deal { giver: :ardovia, partner: :halveth, gives: 8, gets: 8 }
   (value, expected) = each((69, 1), (71, 8))
-  ballot =
-    best_ballot(:ardovia, [deal], singer => if singer == :halveth { 0 } else { 10 }, _ => value)
-  expect ballot.points_for(:halveth) == expected
+  values =
+    values_for(:ardovia, [deal], singer => if singer == :halveth { 0 } else { 10 }, _ => value)
+  expect best_ballot(:ardovia, values).points_for(:halveth) == expected
 }
 
 test "the player's draft breaks only the promises that it has to" (
@@ -197,19 +197,17 @@ test "the player's draft keeps a loan before a promise to a cheat" (seed: Int) {
   expect suggested_ballot(season, player).receiver_of(12) == borrower
 }
 
-test "a snubbed country gets 1 point, and the other marks follow the jury's wishes" (
+test "the target of revenge gets 1 point, and the other marks follow the jury's wishes" (
   jury: Country,
   wishes: [i8; 8],
 ) {
   cheat = each(jury.others())
-  ballot = best_ballot(jury, [], singer => wishes[Int(singer)], _ => 0, snubbed: cheat)
+  ballot = revenge_ballot(jury, cheat, values_for(jury, [], singer => wishes[Int(singer)], _ => 0))
   expect ballot.points_for(cheat) == 1
   expect ballot.ranking()[..6].map(singer => wishes[Int(singer)]).reversed().is_sorted()
 }
 
-test "a jury snubs a country for a broken loan, and not for a kept one or a broken swap" (
-  seed: Int,
-) {
+test "a jury takes revenge for a broken loan, and not for a kept one or a broken swap" (seed: Int) {
   (kind, mark) = (each(deals.Kind.swap, :loan), each(scale))
   var season = Season.new(seed, 2)
   [giver, jury, onlooker, ..] = season.contest.order
@@ -221,11 +219,12 @@ test "a jury snubs a country for a broken loan, and not for a kept one or a brok
     kind,
   })
 
-  expect defaulter(season.contest, jury) is none
+  expect revenge_target(season.contest, jury) is none
 
   season.announce(giving(giver, jury, mark))
-  expect defaulter(season.contest, jury) == if kind == :loan and mark < 10 { giver } else { none }
-  expect defaulter(season.contest, onlooker) is none
+  expect revenge_target(season.contest, jury)
+    == if kind == :loan and mark < 10 { giver } else { none }
+  expect revenge_target(season.contest, onlooker) is none
 }
 
 test "the player's draft takes no revenge for a broken loan" (seed: Int) {
