@@ -1,14 +1,14 @@
 // What only the player's delegation sees.
 import ./ballots { Ballot }
 import ./bargaining { Refusal }
-import ./broadcast { columns, name_list }
+import ./broadcast { columns, label, name_list }
 import ./contests { Contest }
 import ./countries { Country }
 import ./deals { Deal, oversold_count }
 import ./green_room { Answer, GreenRoom }
 import ./seasons { Season }
 
-pub const introduction: Str = """
+const introduction: Str = """
   Trade promises of 8, 10 or 12 points in the green room, and then decide what to
   honor when your jury is called. Juries speak in order, so the late ones see who
   paid before they pay. Everyone remembers a betrayal. Type 'help' at any time.
@@ -51,6 +51,33 @@ pub const help: Str = """
   though never past what keeping your promise would have left.
 
   """
+
+pub const farewell: Str = "Your delegation slips out by the stage door.\n"
+
+pub fn welcome(seed: Int, player: Country) -> Text {
+  "AND OUR TOP MARKS (seed {seed})\n\nYou lead {player.title}'s delegation.\n{introduction}"
+}
+
+pub fn dealing_prompt(season: Season, room: GreenRoom) -> Text {
+  if room.meetings_left == 0 { return "\n> accept COUNTRY, or done\n" }
+  meetings = room.meetings_left.with_noun("meeting", "meetings")
+  if season.years_left() > 0 {
+    "\n> offer COUNTRY GIVE GET, lend, borrow ({meetings} left), accept, or done\n"
+  } else {
+    "\n> offer COUNTRY GIVE GET ({meetings} left), accept COUNTRY, or done\n"
+  }
+}
+
+pub fn listening_prompt(contest: Contest, player: Country) -> Text {
+  match contest.next_jury() {
+    some(jury) => "\n> Press Enter to call {label(jury, player)}, or skip\n"
+    none => "\n> Press Enter for the results\n"
+  }
+}
+
+pub const voting_prompt: Str = "\n> give COUNTRY POINTS, rank COUNTRY..., or announce\n"
+
+pub fn interval_prompt(season: Season) -> Text { "\n> Press Enter for year {season.year + 1}\n" }
 
 pub fn delegations(season: Season, player: Country) -> Text {
   contest = season.contest

@@ -1,5 +1,5 @@
-// What the viewers see of a contest: the songs, each jury's points, the scoreboard and the
-// scandals.
+// What the viewers see of a contest: the songs, each jury's points, the scoreboard, the
+// scandals and the season's end.
 import unicode
 import unicode/wrapping
 import ./ballots { Ballot, scale }
@@ -8,7 +8,8 @@ import ./contests { Contest }
 import ./countries { Country, country_count }
 import ./deals { Deal, oversold_count }
 import ./favors { Favor }
-import ./seasons { Season }
+import ./seasons { Record, Season }
+import ./temperaments { Temperament }
 
 const ordinals: [Text; country_count] = ["1st", "2nd", "3rd", "4th", "5th", "6th", "7th", "8th"]
 
@@ -22,7 +23,7 @@ const greetings: [Text; 7] = [
   "Our jury judged the music, and only the music.",
 ]
 
-pub fn ordinal(place: Int) -> Text { ordinals[place - 1] }
+fn ordinal(place: Int) -> Text { ordinals[place - 1] }
 
 pub fn label(country: Country, player: Country) -> Text {
   if country == player { "{country.title} (you)" } else { country.title }
@@ -57,6 +58,12 @@ pub fn programme(season: Season, player: Country) -> Text {
 
   "=== Year {season.year} of {season.years} ===\n\n"
     + columns("", ["Jury", "Country", "Song", "Act", "Buzz"], rows)
+}
+
+pub const lines_open: Str = "The songs are sung, and the lines are open to the juries.\n"
+
+pub fn call_for_points(jury: Country) -> Text {
+  "\"{jury.capital}, may we have your points, please?\"\n"
 }
 
 // Reports the ballot that was announced last. `owed_before` has the favors as they stood before it.
@@ -228,4 +235,23 @@ pub fn voting_blocs(recent: [Contest], player: Country) -> Text {
   }
 
   text
+}
+
+// Ends the season, with the rivals' temperaments, the champions and the player's place.
+pub fn finale(season: Season, player: Country) -> Text {
+  var text = "The memoirs come out, and show who you were dealing with.\n"
+  for temperament in Temperament.all {
+    rivals = player.others().filter(rival => season.temperament_of(rival) == temperament)
+    text += "  The {temperament.name}: {name_list(rivals)}\n"
+  }
+
+  champions = Country.all.filter(country => season.place_of(country) == 1)
+  name = match season.record_of(player) {
+    Record { betrayals: 0, kept: 0, paybacks: 0, .. } => "and nobody ever had your word to test"
+    Record { betrayals: 0, .. } => "with clean hands"
+    Record { betrayals, .. } => "with {betrayals.with_noun("betrayal", "betrayals")} to your name"
+  }
+
+  verdict = wrapped("The season goes to {name_list(champions)}.")
+  text + "\n{verdict}\nYou finish {ordinal(season.place_of(player))}, {name}.\n"
 }

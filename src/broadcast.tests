@@ -165,3 +165,17 @@ test "the receiver of a loan hears no verdict" {
   season.announce(giving(borrower, lender, each(1, 12)))
   expect not announcement(season, [], borrower).contains("promised")
 }
+
+test "a season that all eight share names them all, and fits the terminal" {
+  // Each jury ranks the others around a ring, so every country gets every mark once.
+  var season = Season.new(1, 1)
+  for jury in copy season.contest.order {
+    var ballot = Ballot.new(jury)
+    ballot.put_first(List.filled_by(7, step => Country.all[(Int(jury) + 1 + step) % 8]))
+    season.announce(ballot)
+  }
+
+  text = finale(season, :ardovia)
+  expect text.replace("\n", " ").contains("The season goes to {name_list(Country.all)}.")
+  expect audit.too_wide(text) == []
+}

@@ -2,13 +2,13 @@
 import ./ballots { Ballot }
 import ./bargaining
 import ./briefings
-import ./broadcast { label, name_list, ordinal, wrapped }
+import ./broadcast
 import ./commands { Command, Mistake }
 import ./countries { Country }
 import ./deals { Deal, Promised }
 import ./green_room { GreenRoom }
 import ./juries
-import ./seasons { Record, Season, Years }
+import ./seasons { Season, Years }
 import ./temperaments { Temperament }
 
 // What the game is waiting for.
@@ -63,8 +63,7 @@ pub fn start(seed: Int, years: Years, player: Country) -> (Game, Text) {
   }
 
   var game = Game.new(Season.new(seed, years), player)
-  welcome = "AND OUR TOP MARKS (seed {seed})\n\nYou lead {player.title}'s delegation.\n"
-  text = welcome + briefings.introduction + "\n" + game.open_year()
+  text = briefings.welcome(seed, player) + "\n" + game.open_year()
   (game, text + game.prompt())
 }
 
@@ -110,21 +109,10 @@ fn after(game: Game, command: Command) -> Game {
 
 fn Game.prompt(self) -> Text {
   match @phase {
-    :dealing(room) if room.meetings_left > 0 => {
-      meetings = room.meetings_left.with_noun("meeting", "meetings")
-      if @season.years_left() > 0 {
-        "\n> offer COUNTRY GIVE GET, lend, borrow ({meetings} left), accept, or done\n"
-      } else {
-        "\n> offer COUNTRY GIVE GET ({meetings} left), accept COUNTRY, or done\n"
-      }
-    }
-    :dealing(_) => "\n> accept COUNTRY, or done\n"
-    :listening => match @season.contest.next_jury() {
-      some(jury) => "\n> Press Enter to call {label(jury, @player)}, or skip\n"
-      none => "\n> Press Enter for the results\n"
-    }
-    :voting(_) => "\n> give COUNTRY POINTS, rank COUNTRY..., or announce\n"
-    :interval => "\n> Press Enter for year {@season.year + 1}\n"
+    :dealing(room) => briefings.dealing_prompt(@season, room)
+    :listening => briefings.listening_prompt(@season.contest, @player)
+    :voting(_) => briefings.voting_prompt
+    :interval => briefings.interval_prompt(@season)
     :over => ""
   }
 }
@@ -205,7 +193,7 @@ fn Game.perform(edit self, command: Command) -> Text {
     :done => {
       _ = @room_for([])
       bargaining.finish_dealing(edit @season, @player)
-      "The songs are sung, and the lines are open to the juries.\n\n" + @call_next_jury()
+      broadcast.lines_open + "\n" + @call_next_jury()
     }
     :give(country, mark) => {
       var ballot = @draft_for([country])
@@ -234,7 +222,7 @@ fn Game.perform(edit self, command: Command) -> Text {
     :help => briefings.help
     :quit => {
       @phase = :over
-      "Your delegation slips out by the stage door.\n"
+      briefings.farewell
     }
   }
 }
@@ -352,7 +340,7 @@ fn Game.call_next_jury(edit self) -> Text {
   if jury != @player { return @announce(juries.rival_ballot(@season, jury)) }
 
   @phase = :voting(juries.suggested_ballot(@season, jury))
-  "\"{jury.capital}, may we have your points, please?\"\n\n" + @view()
+  broadcast.call_for_points(jury) + "\n" + @view()
 }
 
 fn Game.announce(edit self, ballot: Ballot) -> Text {
@@ -370,7 +358,7 @@ fn Game.announce(edit self, ballot: Ballot) -> Text {
 
 fn Game.close_year(edit self) -> Text {
   @phase = if @season.years_left() > 0 { :interval } else { :over }
-  if @phase is :over { @view() + "\n" + @finale() } else { @view() }
+  if @phase is :over { @view() + "\n" + broadcast.finale(@season, @player) } else { @view() }
 }
 
 fn Game.view(self) -> Text {
@@ -403,22 +391,4 @@ fn Game.season_so_far(self) -> Text {
     + "\n"
     + briefings.favors_owed(@season, @player)
     + broadcast.voting_blocs(@season.recent, @player)
-}
-
-fn Game.finale(self) -> Text {
-  var text = "The memoirs come out, and show who you were dealing with.\n"
-  for temperament in Temperament.all {
-    rivals = @player.others().filter(rival => @season.temperament_of(rival) == temperament)
-    text += "  The {temperament.name}: {name_list(rivals)}\n"
-  }
-
-  champions = Country.all.filter(country => @season.place_of(country) == 1)
-  name = match @season.record_of(@player) {
-    Record { betrayals: 0, kept: 0, paybacks: 0, .. } => "and nobody ever had your word to test"
-    Record { betrayals: 0, .. } => "with clean hands"
-    Record { betrayals, .. } => "with {betrayals.with_noun("betrayal", "betrayals")} to your name"
-  }
-
-  verdict = wrapped("The season goes to {name_list(champions)}.")
-  text + "\n{verdict}\nYou finish {ordinal(@season.place_of(@player))}, {name}.\n"
 }

@@ -110,20 +110,6 @@ test "look, season and help show the tables that suit the moment" {
   }
 }
 
-test "a season that all eight share names them all, and fits the terminal" {
-  // Each jury ranks the others around a ring, so every country gets every mark once.
-  var season = Season.new(1, 1)
-  for jury in copy season.contest.order {
-    var ballot = Ballot.new(jury)
-    ballot.put_first(List.filled_by(7, step => Country.all[(Int(jury) + 1 + step) % 8]))
-    season.announce(ballot)
-  }
-
-  finale = Game { player: :ardovia, season, phase: :over }.finale()
-  expect finale.replace("\n", " ").contains("The season goes to {name_list(Country.all)}.")
-  expect audit.too_wide(finale) == []
-}
-
 test "a player who's dealt sly gets no offer for a mark that it owes" {
   // Both of these seeds deal Ardovia sly.
   seed = each(81, 140)
