@@ -5,7 +5,7 @@ import ./briefings
 import ./broadcast
 import ./commands { Command, Mistake }
 import ./countries { Country }
-import ./deals { Deal, Promised }
+import ./deals { Deal, Promised, TopMark }
 import ./green_room { GreenRoom }
 import ./juries
 import ./seasons { Season, Years }
@@ -175,23 +175,12 @@ fn Game.perform(edit self, command: Command) -> Text {
   }
 
   match command {
-    :offer(partner, gives, gets) => {
-      var room = @room_for([partner])
-      answer = room.propose(edit @season, Deal { giver: @player, partner, gives, gets })
-      @phase = :dealing(room)
-      briefings.reply(partner, answer) + @show_room(room)
-    }
-    :lend(partner, points) => @propose_loan(partner, gives: points, gets: 0)
-    :borrow(partner, points) => @propose_loan(partner, gives: 0, gets: points)
-    :accept(partner) => {
-      var room = @room_for([partner])
-      room.accept(edit @season, partner)
-      @phase = :dealing(room)
-      briefings.reply(partner, :agreed) + @show_room(room)
-    }
-    :apologize(rival) => @apologize(rival)
-    :done => {
-      _ = @room_for([])
+    :offer(rival, gives, gets) => @talk_to(rival, :swap(gives, gets))
+    :lend(rival, points) => @talk_to(rival, :loan(gives: points, gets: 0))
+    :borrow(rival, points) => @talk_to(rival, :loan(gives: 0, gets: points))
+    :accept(rival) => @talk_to(rival, :acceptance)
+    :apologize(rival) => @talk_to(rival, :apology)
+    :done if @phase is :dealing(_) => {
       bargaining.finish_dealing(edit @season, @player)
       broadcast.lines_open + "\n" + @call_next_jury()
     }
@@ -216,7 +205,7 @@ fn Game.perform(edit self, command: Command) -> Text {
       while @phase is :listening { pages.push(@call_next_jury()) }
       pages.join("\n")
     }
-    :next | :skip => fail Mistake.wrong_moment
+    :done | :next | :skip => fail Mistake.wrong_moment
     :look => @view()
     :season => @season_so_far()
     :help => briefings.help
@@ -276,37 +265,46 @@ spec fn Game.has_only_apologized_since(self, earlier: Game, rival: Country) -> B
     and @season.trust.has_only_forgiven_since(earlier.season.trust, rival, @player)
 }
 
-// Returns the green room, if the player may now deal with these countries.
-fn Game.room_for(self, partners: [Country]) -> GreenRoom {
-  :dealing(room) = @phase else fail Mistake.wrong_moment
-  if partners.has(@player) { fail Mistake.own_country }
-  room
-}
+// What the player can take to a rival in the green room.
+type Business =
+  | swap(gives: TopMark, gets: TopMark)
+  | loan(gives: Promised, gets: Promised)
+  | acceptance
+  | apology
 
-fn Game.propose_loan(edit self, partner: Country, gives: Promised, gets: Promised) -> Text {
-  var room = @room_for([partner])
-  loan = Deal { giver: @player, partner, gives, gets, kind: :loan }
-  answer = room.propose_loan(edit @season, loan)
-  @phase = :dealing(room)
-  briefings.reply(partner, answer) + @show_room(room)
-}
-
-fn Game.apologize(edit self, rival: Country) -> Text {
-  claim succeeds == (old self).may_apologize_to(rival)
-  claim if succeeds {
-    @has_only_apologized_since(old self, rival)
-  } else {
-    identical(self, old self)
+// Returns the rival's reply, and then the player's deals and offers as they now stand.
+fn Game.talk_to(edit self, rival: Country, business: Business) -> Text {
+  claim if fails { identical(self, old self) }
+  claim if business == :apology {
+    succeeds == (old self).may_apologize_to(rival)
+      and (fails or @has_only_apologized_since(old self, rival))
   }
 
-  var room = @room_for([rival])
-  room.apologize(edit @season, @player, rival)
-  @phase = :dealing(room)
-  briefings.forgiveness(@season, rival, @player) + @show_room(room)
-}
+  :dealing(before) = @phase else fail Mistake.wrong_moment
+  if rival == @player { fail Mistake.own_country }
 
-fn Game.show_room(self, room: GreenRoom) -> Text {
-  "\n" + briefings.open_business(@season.contest, room, @player)
+  var room = before
+  reply = match business {
+    :swap(gives, gets) => {
+      swap = Deal { giver: @player, partner: rival, gives, gets }
+      briefings.reply(rival, room.propose(edit @season, swap))
+    }
+    :loan(gives, gets) => {
+      loan = Deal { giver: @player, partner: rival, gives, gets, kind: :loan }
+      briefings.reply(rival, room.propose_loan(edit @season, loan))
+    }
+    :acceptance => {
+      room.accept(edit @season, rival)
+      briefings.reply(rival, :agreed)
+    }
+    :apology => {
+      room.apologize(edit @season, @player, rival)
+      briefings.forgiveness(@season, rival, @player)
+    }
+  }
+
+  @phase = :dealing(room)
+  reply + "\n" + briefings.open_business(@season.contest, room, @player)
 }
 
 // Returns the player's draft, if it may now give points to these countries.
