@@ -67,6 +67,8 @@ pub fn start(seed: Int, years: Years, player: Country) -> (Game, Text) {
   (game, text + game.prompt())
 }
 
+// Returns a game in the interval before its first year, which `open_year` ends like any other. No
+// rival has bargained yet, so the lemma below can compare two games without following that.
 fn Game.new(season: Season, player: Country) -> Game {
   proved require season.is_untouched()
 
@@ -252,7 +254,13 @@ spec fn Game.may_apologize_to(self, rival: Country) -> Bool {
     and @season.recent.last() is some(last_year)
     and last_year.has_betrayed(@player, rival)
     and @season.trust.grudge(rival, @player) != :forgiven
-    and @season.trust.grudge(rival, @player) != :held(@season.trust.level(rival, @player))
+    and not @has_nothing_to_win_from(rival)
+}
+
+// A grudge holds the level of trust that an apology would bring. If the rival's trust is at that
+// level already, an apology would gain nothing.
+spec fn Game.has_nothing_to_win_from(self, rival: Country) -> Bool {
+  @season.trust.grudge(rival, @player) == :held(@season.trust.level(rival, @player))
 }
 
 // Says that one meeting has been spent, that this rival has forgiven the player, and no more.
