@@ -1,5 +1,9 @@
 // How a computer delegation judges a deal, and whom it approaches. It knows how many deals the
 // others have made, but not their terms.
+//
+// It agrees to a swap if the points that it gets, times its belief that they'll be paid, are worth
+// at least the points that it gives, times their price. Belief and price are both in hundredths of
+// a point, like trust.
 import ./countries { Country }
 import ./deals { Deal, Swap, oversold_count, top_marks }
 import ./seasons { Season }
@@ -13,6 +17,30 @@ const least_trust_for_credit = 25
 
 // Below this level, it won't lend.
 const least_trust_for_loan = 50
+
+// The price of a point starts here.
+const base_price = 44
+
+// It rises for each star of the seller's own buzz, since a strong song needs a deal less.
+const price_per_own_star = 3
+
+// It falls by 1 for each step of this size in the seller's liking for the buyer's song.
+const liking_per_discount = 4
+
+// It falls for a partner's partner, which is how pairs grow into blocs.
+const introduction_discount = 15
+
+// It rises for a buyer who leads the season.
+const leader_surcharge = 10
+
+// Belief starts at the giver's trust in its partner, and rises if that partner has to pay first.
+const belief_in_early_payer = 15
+
+// It falls if the partner pays second in the last year, when a bad name costs nothing.
+const doubt_in_last_year = 8
+
+// It falls for each deal that the partner already has.
+const doubt_per_partner_deal = 5
 
 pub type Refusal = distrusted | sold_out | too_little
 
@@ -40,22 +68,29 @@ fn position_for(season: Season, deal: Deal) -> Position {
   }
 }
 
-// Points cost less for a song that the seller likes, and for a partner's partner, which is how
-// pairs grow into blocs. They cost more if the seller has a strong song of its own, or if the buyer
-// leads the season.
 fn price_per_point(season: Season, seller: Country, buyer: Country) -> Int {
   contest = season.contest
   is_introduced =
     contest.deals_of(seller).any(deal => contest.deal_between(deal.partner, buyer) is not none)
   leads = season.year > 1 and season.place_of(buyer) == 1
-  songs = 3 * season.lineup.song_of(seller).buzz - season.lineup.liking(seller, buyer) / 4
-  44 + songs - 15 * Int(is_introduced) + 10 * Int(leads)
+  base_price
+    + price_per_own_star * season.lineup.song_of(seller).buzz
+    - season.lineup.liking(seller, buyer) / liking_per_discount
+    - introduction_discount * Int(is_introduced)
+    + leader_surcharge * Int(leads)
 }
 
 // Returns what the giver expects to gain from a deal, which is negative for a bad one.
 fn gain(deal: Swap, position: Position, trust: Level) -> Int {
-  timing = if not position.pays_first { 15 } else if position.is_last_year { -8 } else { 0 }
-  belief = trust + timing - 5 * position.partner_deal_count
+  timing = if not position.pays_first {
+    belief_in_early_payer
+  } else if position.is_last_year {
+    -doubt_in_last_year
+  } else {
+    0
+  }
+
+  belief = trust + timing - doubt_per_partner_deal * position.partner_deal_count
   (deal.gets - points_without_deal) * belief
     - (deal.gives - points_without_deal) * position.price_per_point
 }
