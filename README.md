@@ -126,12 +126,12 @@ So are these:
 | Later years | Starting a year with less of a rival's trust never leaves you with more, given the same deals, verdicts and apologies. |
 | Swaps | Less trust never turns a rival's refusal into a deal. It refuses for distrust exactly when it would pay first and trusts you under 25%. |
 | Offers | While you have a meeting left, a rival takes any terms that are as good for it as its own offer. It counters only with terms that it would agree to. |
-| Loans | A rival takes or makes a loan exactly as described above. The receiver is never judged on it. |
+| Loans | A rival agrees to a loan exactly when the buzz, its trust and its spare marks allow it, as above. There's no loan in the last year, and a loan's receiver is never judged on it. |
 | Favors | A favor is earned, lost and brought due exactly as described above, and none is still waiting in the last year. |
 | Revenge | A rival that speaks after you've broken a loan or a favor to it gives you 1 point. |
 | Apologies | An apology is taken exactly when the rules above allow it. It uses a meeting, raises that rival's trust as described, and changes nothing else. |
 | Still to speak | The juries picked for that table are exactly those yet to speak, and the partners picked for each are exactly the rivals that it has a deal with. |
-| Temperaments | The temperament that you're dealt makes no difference, and each rival keeps the one that it was dealt. |
+| Temperaments | You're dealt a temperament too, but given the rivals', it makes no difference to the game. |
 
 ### Checked as the game runs
 The game checks that the drawn order has each country once, that a jury speaks only on its turn, and
@@ -153,7 +153,7 @@ These are only tested too:
 - That rivals deal at all, and that only the sly promise more than they own.
 - Counting whether a country has a mark to spare, or has promised more than it owns.
 - The amounts by which a ballot changes trust.
-- Which reason you're given when a loan or an apology is refused for more than one.
+- Which reason you're given when a loan or an apology is refused.
 - Which promises your first draft keeps, and what `give` and `rank` do to it.
 - That the order is drawn fairly, and again each year.
 - The balance between honest play and cheating, in seasons without loans or apologies.
